@@ -1,0 +1,49 @@
+// Views, which say where a run of cells is. A view holds no values and borrows nothing, so code can
+// keep as many as it likes, and passes one to its buffer with each call.
+
+// The whole region that a view was cut from, as it was when the view was made.
+internal data Lease { region_id: Size, generation: Int, start: Size, size: Size }
+
+// Evenly spaced cells in one region. Index 0 is the cell `start`, and each is `stride` past the
+// last.
+pub type View { internal lease: Lease, start: Int, stride: Int, pub readonly size: Size }
+
+// A view that was asked for doesn't fit inside the one that it was to be cut from.
+pub data BadView { first: Int, stride: Int, count: Int, parent_size: Size }
+
+BadView is Shown {
+  fn text(self) -> Text {
+    "can't take {@count} cells from index {@first} with stride {@stride} out of a view of "
+      + @parent_size.with_noun("cell", "cells")
+  }
+}
+
+internal fn whole(lease: Lease) -> View {
+  View { lease, start: lease.start, stride: 1, size: lease.size }
+}
+
+// Returns a view of `count` cells in a row, beginning at index `first` of this one.
+pub fn View.slice(self, first: Int, count: Int) -> View fails BadView { @strided(first, 1, count) }
+
+// Returns a view of this one's indexes `first`, `first + stride` and so on, `count` in all. A
+// negative stride runs backward, and a stride of 0 repeats one cell.
+pub fn View.strided(self, first: Int, stride: Int, count: Int) -> View fails BadView {
+  refusal = BadView { first, stride, count, parent_size: @size }
+  size = Size.of(count) else fail refusal
+  last = i128(first) + i128(stride) * (i128(size) - 1)
+  fits = if size == 0 { 0 <= first <= @size } else { @has(first) and 0 <= last < i128(@size) }
+  if not fits { fail refusal }
+
+  View {
+    lease: @lease,
+    start: @cell(first) else fail refusal,
+    stride: @stride.checked_mul(stride) else fail refusal,
+    size,
+  }
+}
+
+pub fn View.has(self, index: Int) -> Bool { 0 <= index < @size }
+
+// Returns the position in the buffer that an index leads to, even if the index is outside the view.
+// It's none only if that's too far away for an Int.
+pub fn View.cell(self, index: Int) -> Int? { Int.of(i128(@start) + i128(@stride) * i128(index)) }
