@@ -2,7 +2,21 @@
 
 pub module
 
+import ./faults
 import ./views
+import ./watched
+
+pub type Watched<T: Copy + Owned> = watched.Watched<T>
 
 pub type View = views.View
 pub type BadView = views.BadView
+
+pub type Access = faults.Access
+pub type Action = faults.Action
+pub type Call = faults.Call
+pub type CellRecord = faults.CellRecord
+pub type Fault = faults.Fault
+pub type Origin = faults.Origin
+pub type Problem = faults.Problem
+pub type Region = faults.Region
+pub type Stamp = faults.Stamp

@@ -1,0 +1,36 @@
+// What a watched buffer has to say about a bad call.
+
+import ./views { View }
+
+// When something happened: the buffer's calls are numbered from 1, and each belongs to a step that
+// the code has named. Names are Frozen because every written cell refers to them.
+pub data Stamp { number: Int, step: Frozen<Text> }
+
+// One generation of a region, and the call that began it.
+pub data Region { name: Text, generation: Int, start: Size, size: Size, since: Stamp }
+
+pub type Action = get | set
+
+// A read or a write that reached a cell. `cell` is a position in the whole buffer.
+pub data Access { action: Action, cell: Size, region: Frozen<Region>, stamp: Stamp }
+
+// What a buffer knows about one cell. The last write may be from an earlier owner or generation.
+pub data CellRecord { cell: Size, owner: Region?, last_write: Access? }
+
+// Where a meaningless value came from.
+pub data Origin { first_read: Access }
+
+// A call as the code made it. A carve has its name, start and size, and an access has its index.
+pub type Call = carve(Text, Int, Int) | access(Action, View, Int)
+
+pub type Problem =
+  | unwritten(Origin)  // The value is from a cell that nothing has ever written.
+  | foreign_view       // The view is from another buffer.
+  | neighbor           // The cell belongs to another region.
+  | outside_view       // The index is outside the view, though the cell is in the same region.
+  | unowned            // The index is outside the view, and the cell is in no region.
+  | outside_buffer
+
+// A call that was refused. `region` is the view's region as it was at that moment, and `cell` is
+// the cell that the call would have touched.
+pub data Fault { problem: Problem, call: Call, stamp: Stamp, region: Region?, cell: CellRecord? }
