@@ -17,18 +17,22 @@ pub data Access { action: Action, cell: Size, region: Frozen<Region>, stamp: Sta
 // What a buffer knows about one cell. The last write may be from an earlier owner or generation.
 pub data CellRecord { cell: Size, owner: Region?, last_write: Access? }
 
-// Where a meaningless value came from.
-pub data Origin { first_read: Access }
+// Where a meaningless value came from. If the cell was stale, and not just unwritten, `stale_write`
+// is what it had been left with by an earlier generation or owner.
+pub data Origin { first_read: Access, stale_write: Access? }
 
 // A call as the code made it. A carve has its name, start and size, and an access has its index.
-pub type Call = carve(Text, Int, Int) | access(Action, View, Int)
+pub type Call = carve(Text, Int, Int) | access(Action, View, Int) | reset(View) | release(View)
 
 pub type Problem =
-  | unwritten(Origin)  // The value is from a cell that nothing has ever written.
-  | foreign_view       // The view is from another buffer.
-  | neighbor           // The cell belongs to another region.
-  | outside_view       // The index is outside the view, though the cell is in the same region.
-  | unowned            // The index is outside the view, and the cell is in no region.
+  | unwritten(Origin)    // The value is from a cell that nothing has ever written.
+  | stale_value(Origin)  // The value is from a cell that wasn't written in its current generation.
+  | stale_view           // The view's region has been reset since the view was made.
+  | released(Stamp)      // The view's region was released, at this moment.
+  | foreign_view         // The view is from another buffer.
+  | neighbor             // The cell belongs to another region.
+  | outside_view         // The index is outside the view, though the cell is in the same region.
+  | unowned              // The index is outside the view, and the cell is in no region.
   | outside_buffer
 
 // A call that was refused. `region` is the view's region as it was at that moment, and `cell` is

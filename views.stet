@@ -42,6 +42,9 @@ pub fn View.strided(self, first: Int, stride: Int, count: Int) -> View fails Bad
   }
 }
 
+// Returns the generation that the view's region was in when the view was made.
+pub fn View.generation(self) -> Int { @lease.generation }
+
 pub fn View.has(self, index: Int) -> Bool { 0 <= index < @size }
 
 // Returns the position in the buffer that an index leads to, even if the index is outside the view.

@@ -6,12 +6,18 @@ import ./views { Lease, View }
 // The last thing that was written to a cell.
 type Entry<T: Copy + Owned> { value: T, write: Access }
 
-// It's unique because a copy would have a separate history, and faults found in one would be
-// missing from the other.
+// Whether it was written in this generation of the region that now owns its cell.
+fn Entry.is_from(self, region: Region) -> Bool { @write.stamp.number > region.since.number }
+
+// A region keeps its slot for good, so that no later region can be mistaken for it.
+type Slot { region: Frozen<Region>, released: Stamp? = none }
+
+// It's unique because a copy would have a separate history, in which an old view could still work
+// and a fault could be missing.
 pub unique type Watched<T: Copy + Owned> {
   entries: List<Entry<T>?>,
-  owners: List<Size?>,  // For each cell, a position in `regions`.
-  regions: List<Frozen<Region>>,
+  owners: List<Size?>,  // For each cell, a position in `slots`.
+  slots: List<Slot>,
   now: Stamp,
   pub readonly faults: List<Fault>,
 }
@@ -21,7 +27,7 @@ pub fn Watched.new(size: Size) -> Watched<T> {
   Watched {
     entries: List.filled(size, none),
     owners: List.filled(size, none),
-    regions: [],
+    slots: [],
     now: Stamp { number: 0, step: Frozen.of(Text("start")) },
     faults: [],
   }
@@ -43,17 +49,46 @@ pub fn Watched.carve(edit self, name: Str, start: Int, size: Int) -> View fails 
     fail @record(:neighbor, :carve(name, start, size), none, start + offset)
   }
 
-  region_id = @regions.size
-  @regions.push(Frozen.of(Region { name, generation: 1, start, size, since: @now }))
+  region_id = @slots.size
+  @slots.push(Slot { region: Frozen.of(Region { name, generation: 1, start, size, since: @now }) })
   @owners[start..start + size].fill(region_id)
   views.whole(Lease { region_id, generation: 1, start, size })
+}
+
+// Begins a new generation of the view's whole region, and returns a view of all of it. Its older
+// views stop working, and its values become stale. This doesn't visit the cells, however many.
+pub fn Watched.reset(edit self, view: View) -> View fails Fault {
+  @now.number += 1
+  if @view_problem(view) is some(problem) { fail @record(problem, :reset(view), view, none) }
+
+  edit slot = @slots[view.lease.region_id]
+  generation = slot.region.generation + 1
+  slot.region = Frozen.of(Region { ..slot.region.value, generation, since: @now })
+  views.whole(Lease { ..view.lease, generation })
+}
+
+// Ends the view's whole region, so that its cells can be carved again. Its views stop working.
+pub fn Watched.release(edit self, view: View) fails Fault {
+  @now.number += 1
+  if @view_problem(view) is some(problem) { fail @record(problem, :release(view), view, none) }
+
+  lease = view.lease
+  @slots[lease.region_id].released = @now
+  @owners[lease.start..lease.start + lease.size].fill(none)
 }
 
 // Reads a value in order to use it.
 pub fn Watched.get(edit self, view: View, index: Int) -> T fails Fault {
   access = @begin(:get, view, index)
-  if @entries[access.cell] is some(entry) { return entry.value }
-  problem = Problem.unwritten(Origin { first_read: access })
+  if @entries[access.cell] is some(entry) and entry.is_from(access.region) { return entry.value }
+
+  origin = Origin { first_read: access, stale_write: @entries[access.cell]?.write }
+  problem: Problem = if origin.stale_write is none {
+    :unwritten(origin)
+  } else {
+    :stale_value(origin)
+  }
+
   fail @record(problem, :access(:get, view, index), view, access.cell)
 }
 
@@ -68,7 +103,7 @@ pub fn Watched.inspect(self, cell: Int) -> CellRecord? {
   if not 0 <= cell < @size() { return none }
   CellRecord {
     cell,
-    owner: @owners[cell].map(region_id => @regions[region_id].value),
+    owner: @owners[cell].map(region_id => @slots[region_id].region.value),
     last_write: @entries[cell]?.write,
   }
 }
@@ -81,11 +116,11 @@ fn Watched.begin(edit self, action: Action, view: View, index: Int) -> Access fa
   }
 
   cell = view.cell(index) else panic("a view's cells are in its region")
-  Access { action, cell, region: @regions[view.lease.region_id], stamp: @now }
+  Access { action, cell, region: @slots[view.lease.region_id].region, stamp: @now }
 }
 
 fn Watched.access_problem(self, view: View, index: Int) -> Problem? {
-  if not @knows(view) { return :foreign_view }
+  if @view_problem(view) is some(problem) { return problem }
   if view.has(index) { return none }
 
   cell = view.cell(index) else return :outside_buffer
@@ -94,11 +129,20 @@ fn Watched.access_problem(self, view: View, index: Int) -> Problem? {
   if owner == view.lease.region_id { :outside_view } else { :neighbor }
 }
 
+fn Watched.view_problem(self, view: View) -> Problem? {
+  if not @knows(view) { return :foreign_view }
+  slot = @slots[view.lease.region_id]
+  if slot.released is some(stamp) { return :released(stamp) }
+  if view.lease.generation < slot.region.generation { :stale_view } else { none }
+}
+
 // Whether this buffer could have given out the view.
 fn Watched.knows(self, view: View) -> Bool {
   lease = view.lease
-  region = @regions.get(lease.region_id) else return false
-  region.start == lease.start and region.size == lease.size
+  region = @slots.get(lease.region_id)?.region else return false
+  region.start == lease.start
+    and region.size == lease.size
+    and region.generation >= lease.generation
 }
 
 // Keeps a fault, since the code under test may catch the failure, and returns it.
@@ -114,7 +158,7 @@ fn Watched.record(
     call,
     stamp: @now,
     region: if view is some(known) and @knows(known) {
-      @regions[known.lease.region_id].value
+      @slots[known.lease.region_id].region.value
     } else {
       none
     },
