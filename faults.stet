@@ -9,7 +9,7 @@ pub data Stamp { number: Int, step: Frozen<Text> }
 // One generation of a region, and the call that began it.
 pub data Region { name: Text, generation: Int, start: Size, size: Size, since: Stamp }
 
-pub type Action = get | set
+pub type Action = get | set | load | store
 
 // A read or a write that reached a cell. `cell` is a position in the whole buffer.
 pub data Access { action: Action, cell: Size, region: Frozen<Region>, stamp: Stamp }
@@ -19,10 +19,34 @@ pub data CellRecord { cell: Size, owner: Region?, last_write: Access? }
 
 // Where a meaningless value came from. If the cell was stale, and not just unwritten, `stale_write`
 // is what it had been left with by an earlier generation or owner.
-pub data Origin { first_read: Access, stale_write: Access? }
+pub data Origin {
+  first_read: Access,
+  stale_write: Access?,
+  copy_count: Int = 0,
+  latest_copies: List<Access> = [],  // The stores that have passed it on, oldest first.
+}
+
+// Correct code may pass padding back and forth for ever, so a whole trail could fill the memory.
+const max_copies_kept = 8
+
+internal fn Origin.after_copy(self, take write: Access) -> Origin {
+  var latest_copies = copy @latest_copies.last_items(max_copies_kept - 1)
+  latest_copies.push(write)
+  Origin { ..self, copy_count: @copy_count + 1, latest_copies }
+}
+
+// What's wrong with using the value.
+internal fn Origin.problem(self) -> Problem {
+  if @stale_write is none { :unwritten(self) } else { :stale_value(self) }
+}
 
 // A call as the code made it. A carve has its name, start and size, and an access has its index.
-pub type Call = carve(Text, Int, Int) | access(Action, View, Int) | reset(View) | release(View)
+pub type Call =
+  | carve(Text, Int, Int)
+  | access(Action, View, Int)
+  | use
+  | reset(View)
+  | release(View)
 
 pub type Problem =
   | unwritten(Origin)    // The value is from a cell that nothing has ever written.

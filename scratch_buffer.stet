@@ -7,6 +7,7 @@ import ./views
 import ./watched
 
 pub type Watched<T: Copy + Owned> = watched.Watched<T>
+pub type Held<T: Copy + Owned> = watched.Held<T>
 
 pub type View = views.View
 pub type BadView = views.BadView

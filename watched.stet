@@ -3,8 +3,14 @@
 import ./faults { Access, Action, Call, CellRecord, Fault, Origin, Problem, Region, Stamp }
 import ./views { Lease, View }
 
+// Garbage holds no T at all, so there's no way for it to be used by mistake.
+type Content<T: Copy + Owned> = value(T) | garbage(Frozen<Origin>)
+
+// A cell's content on its way to another cell, as in a swap. Only `use` gives its value.
+pub type Held<T: Copy + Owned> { content: Content<T> }
+
 // The last thing that was written to a cell.
-type Entry<T: Copy + Owned> { value: T, write: Access }
+type Entry<T: Copy + Owned> { content: Content<T>, write: Access }
 
 // Whether it was written in this generation of the region that now owns its cell.
 fn Entry.is_from(self, region: Region) -> Bool { @write.stamp.number > region.since.number }
@@ -80,22 +86,42 @@ pub fn Watched.release(edit self, view: View) fails Fault {
 // Reads a value in order to use it.
 pub fn Watched.get(edit self, view: View, index: Int) -> T fails Fault {
   access = @begin(:get, view, index)
-  if @entries[access.cell] is some(entry) and entry.is_from(access.region) { return entry.value }
-
-  origin = Origin { first_read: access, stale_write: @entries[access.cell]?.write }
-  problem: Problem = if origin.stale_write is none {
-    :unwritten(origin)
-  } else {
-    :stale_value(origin)
+  match @fetch(access) {
+    :value(value) => value
+    :garbage(origin) =>
+      fail @record(origin.problem(), :access(:get, view, index), view, access.cell)
   }
-
-  fail @record(problem, :access(:get, view, index), view, access.cell)
 }
 
 pub fn Watched.set(edit self, view: View, index: Int, take value: T) fails Fault {
   write = @begin(:set, view, index)
-  cell = write.cell
-  @entries[cell] = Entry { value, write }
+  @put(write, :value(value))
+}
+
+// Reads a cell in order to copy it, which is allowed even if it's unwritten or stale.
+pub fn Watched.load(edit self, view: View, index: Int) -> Held<T> fails Fault {
+  access = @begin(:load, view, index)
+  Held { content: @fetch(access) }
+}
+
+// Writes what `load` returned, in this buffer or another. A meaningless value stays meaningless.
+pub fn Watched.store(edit self, view: View, index: Int, take held: Held<T>) fails Fault {
+  write = @begin(:store, view, index)
+  content: Content<T> = match take held.content {
+    :value(value) => :value(value)
+    :garbage(origin) => :garbage(Frozen.of(origin.after_copy(write)))
+  }
+
+  @put(write, content)
+}
+
+// Takes the value out of what `load` returned, in order to use it.
+pub fn Watched.use(edit self, take held: Held<T>) -> T fails Fault {
+  @now.number += 1
+  match take held.content {
+    :value(value) => value
+    :garbage(origin) => fail @record(origin.problem(), :use, none, none)
+  }
 }
 
 // Says who owns a position in the whole buffer, and who wrote it last. It doesn't count as a read.
@@ -117,6 +143,16 @@ fn Watched.begin(edit self, action: Action, view: View, index: Int) -> Access fa
 
   cell = view.cell(index) else panic("a view's cells are in its region")
   Access { action, cell, region: @slots[view.lease.region_id].region, stamp: @now }
+}
+
+fn Watched.fetch(self, access: Access) -> Content<T> {
+  if @entries[access.cell] is some(entry) and entry.is_from(access.region) { return entry.content }
+  :garbage(Frozen.of(Origin { first_read: access, stale_write: @entries[access.cell]?.write }))
+}
+
+fn Watched.put(edit self, take write: Access, take content: Content<T>) {
+  cell = write.cell
+  @entries[cell] = Entry { content, write }
 }
 
 fn Watched.access_problem(self, view: View, index: Int) -> Problem? {
