@@ -3,6 +3,7 @@
 pub module
 
 import ./faults
+import ./reports
 import ./views
 import ./watched
 
@@ -21,3 +22,7 @@ pub type Origin = faults.Origin
 pub type Problem = faults.Problem
 pub type Region = faults.Region
 pub type Stamp = faults.Stamp
+
+pub type Fate = reports.Fate
+pub type Report = reports.Report
+pub type UnreadWrite = reports.UnreadWrite

@@ -1,6 +1,7 @@
 // The buffer that tests use. It checks every call against what it knows of each cell.
 
 import ./faults { Access, Action, Call, CellRecord, Fault, Origin, Problem, Region, Stamp }
+import ./reports { Fate, Report, UnreadWrite }
 import ./views { Lease, View }
 
 // Garbage holds no T at all, so there's no way for it to be used by mistake.
@@ -10,10 +11,13 @@ type Content<T: Copy + Owned> = value(T) | garbage(Frozen<Origin>)
 pub type Held<T: Copy + Owned> { content: Content<T> }
 
 // The last thing that was written to a cell.
-type Entry<T: Copy + Owned> { content: Content<T>, write: Access }
+type Entry<T: Copy + Owned> { content: Content<T>, write: Access, was_read: Bool = false }
 
 // Whether it was written in this generation of the region that now owns its cell.
 fn Entry.is_from(self, region: Region) -> Bool { @write.stamp.number > region.since.number }
+
+// A copy of garbage doesn't count, since nothing of worth is lost with it.
+fn Entry.is_unread(self) -> Bool { not @was_read and @content is :value(_) }
 
 // A region keeps its slot for good, so that no later region can be mistaken for it.
 type Slot { region: Frozen<Region>, released: Stamp? = none }
@@ -26,6 +30,7 @@ pub unique type Watched<T: Copy + Owned> {
   slots: List<Slot>,
   now: Stamp,
   pub readonly faults: List<Fault>,
+  replaced: List<UnreadWrite>,  // The unread writes that are no longer in `entries`.
 }
 
 // Makes a buffer whose cells are all unwritten, and in no region.
@@ -36,6 +41,7 @@ pub fn Watched.new(size: Size) -> Watched<T> {
     slots: [],
     now: Stamp { number: 0, step: Frozen.of(Text("start")) },
     faults: [],
+    replaced: [],
   }
 }
 
@@ -134,6 +140,29 @@ pub fn Watched.inspect(self, cell: Int) -> CellRecord? {
   }
 }
 
+// Returns every fault so far, and every write that hasn't been read.
+pub fn Watched.report(self) -> Report {
+  var unread = copy @replaced
+  for cell, last in @entries {
+    if last is some(entry) and entry.is_unread() {
+      is_current = @owners[cell] is some(region_id) and entry.is_from(@slots[region_id].region)
+      unread.push(UnreadWrite {
+        write: entry.write,
+        fate: if is_current { :pending } else { :discarded },
+      })
+    }
+  }
+
+  unread.sort_by_int(each => each.write.stamp.number)
+  Report { faults: @faults, unread }
+}
+
+// Fails with the report if there has been any fault, even one that was caught. End a test with
+// this.
+pub fn Watched.check(self) fails Report {
+  if not @faults.is_empty() { fail @report() }
+}
+
 // Counts a read or a write, and checks that it may go ahead.
 fn Watched.begin(edit self, action: Action, view: View, index: Int) -> Access fails Fault {
   @now.number += 1
@@ -145,13 +174,22 @@ fn Watched.begin(edit self, action: Action, view: View, index: Int) -> Access fa
   Access { action, cell, region: @slots[view.lease.region_id].region, stamp: @now }
 }
 
-fn Watched.fetch(self, access: Access) -> Content<T> {
-  if @entries[access.cell] is some(entry) and entry.is_from(access.region) { return entry.content }
+fn Watched.fetch(edit self, access: Access) -> Content<T> {
+  if edit @entries[access.cell] is some(entry) and entry.is_from(access.region) {
+    entry.was_read = true
+    return entry.content
+  }
+
   :garbage(Frozen.of(Origin { first_read: access, stale_write: @entries[access.cell]?.write }))
 }
 
 fn Watched.put(edit self, take write: Access, take content: Content<T>) {
   cell = write.cell
+  if @entries[cell] is some(entry) and entry.is_unread() {
+    fate: Fate = if entry.is_from(write.region) { :overwritten(write.stamp) } else { :discarded }
+    @replaced.push(UnreadWrite { write: entry.write, fate })
+  }
+
   @entries[cell] = Entry { content, write }
 }
 
