@@ -62,3 +62,76 @@ pub type Problem =
 // A call that was refused. `region` is the view's region as it was at that moment, and `cell` is
 // the cell that the call would have touched.
 pub data Fault { problem: Problem, call: Call, stamp: Stamp, region: Region?, cell: CellRecord? }
+
+Stamp is Shown {
+  fn text(self) -> Text { "call {@number} in step \"{@step.value}\"" }
+}
+
+Region is Shown {
+  fn text(self) -> Text {
+    "{@name} (generation {@generation}, {@size.with_noun("cell", "cells")} from {@start})"
+  }
+}
+
+// The number in brackets counts from the start of the region, whichever view was used.
+Access is Shown {
+  fn text(self) -> Text {
+    place = "{@region.name}[{@cell - @region.start}]"
+    "{@action.name} {place} (cell {@cell}, generation {@region.generation}), {@stamp}"
+  }
+}
+
+Fault is Shown {
+  fn text(self) -> Text {
+    var lines: List<Text> = ["{@stamp}: {@call_text()} {@problem_text()}"]
+    if @region is some(region) { lines.push("region: {region}, since {region.since}") }
+    if @problem is :stale_view and @call is :access(_, view, _) | :reset(view) | :release(view) {
+      lines.push("the view is from generation {view.generation()}")
+    }
+
+    if @cell is some(record) {
+      lines.push(
+        "cell {record.cell} belongs to {record.owner.map(owner => "{owner}") else "no region"}"
+      )
+      if record.last_write is some(write) { lines.push("its last write: {write}") }
+    }
+
+    if @problem is :unwritten(origin) | :stale_value(origin) { lines.append(origin.lines()) }
+    lines.join("\n  ")
+  }
+}
+
+fn Fault.call_text(self) -> Text {
+  match @call {
+    :carve(name, start, size) => "carve of {name} ({size.with_noun("cell", "cells")} from {start})"
+    :access(action, view, index) => "{action.name} at index {index} of a view of size {view.size}"
+    :use => "use"
+    :reset(_) => "reset"
+    :release(_) => "release"
+  }
+}
+
+fn Fault.problem_text(self) -> Text {
+  match @problem {
+    :unwritten(_) => "needs a value that was never written"
+    :stale_value(_) => "needs a value that was stale"
+    :stale_view => "goes through a view from before a reset"
+    :released(stamp) => "goes through a view whose region was released by {stamp}"
+    :foreign_view => "goes through a view from another buffer"
+    :neighbor => "strays into another region"
+    :outside_view => "strays out of the view"
+    :unowned => "strays out of its region"
+    :outside_buffer => "doesn't fit in the buffer"
+  }
+}
+
+fn Origin.lines(self) -> List<Text> {
+  var lines: List<Text> = ["origin: {@first_read}"]
+  if @stale_write is some(write) { lines.push("left over from: {write}") }
+  left_out = @copy_count - @latest_copies.size
+  if left_out > 0 {
+    lines.push("{left_out.with_noun("earlier copy", "earlier copies")}, and then")
+  }
+
+  lines + @latest_copies.map(write => "copied by: {write}")
+}

@@ -1,0 +1,82 @@
+import scratch_buffer { Watched }
+
+fn first_lines(scratch: Watched<Int>) -> List<Text> {
+  scratch.faults.map(fault => Text("{fault}".cut('\n').0))
+}
+
+test "a report shows the bad access, the value's origin and the unread writes" {
+  var scratch = Watched<Int>.new(12)
+  var input = scratch.carve("input", 0, 6)
+  output = scratch.carve("output", 6, 6)
+  scratch.step("frame 1")
+  for index in [0, 2, 4, 5] { scratch.set(input, index, 1) }
+  scratch.step("frame 2")
+  input = scratch.reset(input)
+  scratch.set(output, 1, 2)
+  scratch.set(output, 3, 2)
+  scratch.step("gather")
+  scratch.store(output, 1, scratch.load(input, 5))
+  expect scratch.get(output, 1) fails _
+
+  expect "{scratch.report()}" == """
+    1 fault
+    call 12 in step "gather": get at index 1 of a view of size 6 needs a value that was stale
+      region: output (generation 1, 6 cells from 6), since call 2 in step "start"
+      cell 7 belongs to output (generation 1, 6 cells from 6)
+      its last write: store output[1] (cell 7, generation 1), call 11 in step "gather"
+      origin: load input[5] (cell 5, generation 2), call 10 in step "gather"
+      left over from: set input[5] (cell 5, generation 1), call 6 in step "frame 1"
+      copied by: store output[1] (cell 7, generation 1), call 11 in step "gather"
+    6 writes were never read
+    step "frame 1": 4 writes to input[0..=4 by 2, 5], discarded by a reset or a release
+    step "frame 2": 1 write to output[1], overwritten in step "gather"
+    step "frame 2": 1 write to output[3], still in the buffer
+    """
+}
+
+test "a stale view's fault says when the region was reset" {
+  var scratch = Watched<Int>.new(2)
+  first = scratch.carve("pair", 0, 2)
+  scratch.step("next frame")
+  _ = scratch.reset(first)
+  expect scratch.set(first, 1, 0) fails _
+
+  expect "{scratch.faults[0]}" == """
+    call 3 in step "next frame": set at index 1 of a view of size 2 goes through a view from before a reset
+      region: pair (generation 2, 2 cells from 0), since call 2 in step "next frame"
+      the view is from generation 1
+      cell 1 belongs to pair (generation 2, 2 cells from 0)
+    """
+}
+
+test "a trail that was cut short says how much is missing" {
+  var scratch = Watched<Int>.new(1)
+  one = scratch.carve("one", 0, 1)
+  for _ in 0..10 { scratch.store(one, 0, scratch.load(one, 0)) }
+  expect scratch.get(one, 0) fails _
+  expect "{scratch.faults[0]}".contains("\n  2 earlier copies, and then\n  copied by: ")
+}
+
+test "each kind of fault has its own words" {
+  var scratch = Watched<Int>.new(4), other = Watched<Int>.new(4)
+  left = scratch.carve("left", 0, 2)
+  right = scratch.carve("right", 2, 1)
+  expect scratch.use(scratch.load(left, 0)) fails _
+  expect scratch.set(left, 2, 0) fails _
+  expect scratch.set(left.slice(0, 1), 1, 0) fails _
+  expect scratch.get(right, 1) fails _
+  expect scratch.carve("extra", 3, 2) fails _
+  expect scratch.reset(other.carve("all", 0, 4)) fails _
+  scratch.release(right)
+  expect scratch.release(right) fails _
+
+  expect first_lines(scratch).join("\n") == """
+    call 4 in step "start": use needs a value that was never written
+    call 5 in step "start": set at index 2 of a view of size 2 strays into another region
+    call 6 in step "start": set at index 1 of a view of size 1 strays out of the view
+    call 7 in step "start": get at index 1 of a view of size 1 strays out of its region
+    call 8 in step "start": carve of extra (2 cells from 3) doesn't fit in the buffer
+    call 9 in step "start": reset goes through a view from another buffer
+    call 11 in step "start": release goes through a view whose region was released by call 10 in step "start"
+    """
+}
