@@ -1,0 +1,27 @@
+import runtime
+import scratch_buffer { watch }
+import sim
+import tasks
+
+test "a clean run returns its report" {
+  report = watch<Int>(4, (edit scratch) => scratch.set(scratch.carve("sums", 0, 4), 0, 7))
+  expect report.faults.is_empty() and report.unread.size == 1
+}
+
+data OutOfPaper {}
+
+test "the code's own failure passes through" {
+  expect watch<Int>(4, (edit _scratch) => fail OutOfPaper {}) fails OutOfPaper {}
+}
+
+test "a fault causes a panic, whether or not it's caught" {
+  sim.allow_panics(1)
+  is_caught = each(true, false)
+  expect tasks.isolated(() => watch<Int>(4, (edit scratch) => {
+    _ = scratch.get(scratch.carve("sums", 0, 4), 0) catch fault {
+      if is_caught { 0 } else { fail fault }
+    }
+  })) fails tasks.StopReport { .. }
+
+  expect runtime.last_stop() is some(stop) and stop.message.contains("buffer was misused")
+}
