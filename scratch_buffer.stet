@@ -4,11 +4,13 @@ pub module
 
 import ./faults
 import ./reports
+import ./unwatched
 import ./views
 import ./watched
 
 pub type Watched<T: Copy + Owned> = watched.Watched<T>
 pub type Held<T: Copy + Owned> = watched.Held<T>
+pub type Unwatched<T: Copy + Owned> = unwatched.Unwatched<T>
 
 pub type View = views.View
 pub type BadView = views.BadView
@@ -26,6 +28,23 @@ pub type Stamp = faults.Stamp
 pub type Fate = reports.Fate
 pub type Report = reports.Report
 pub type UnreadWrite = reports.UnreadWrite
+
+// What both buffers can do. Code that's written against this runs on a Watched in its tests, and on
+// an Unwatched, where no call fails, everywhere else. Watched's methods describe each call.
+pub trait Scratch<T: Copy + Owned> {
+  type Held: Copy + Owned
+  type Failure
+  size(self) -> Size
+  step(edit self, name: Str)
+  carve(edit self, name: Str, start: Int, size: Int) -> View fails Self.Failure
+  reset(edit self, view: View) -> View fails Self.Failure
+  release(edit self, view: View) fails Self.Failure
+  get(edit self, view: View, index: Int) -> T fails Self.Failure
+  set(edit self, view: View, index: Int, take value: T) fails Self.Failure
+  load(edit self, view: View, index: Int) -> Self.Held fails Self.Failure
+  store(edit self, view: View, index: Int, take held: Self.Held) fails Self.Failure
+  use(edit self, take held: Self.Held) -> T fails Self.Failure
+}
 
 // Runs a test's code with a new buffer. If there's any fault, caught or not, it panics with the
 // whole report, because a test shows a panic's values in full but cuts a failure short. Otherwise

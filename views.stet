@@ -47,6 +47,9 @@ pub fn View.generation(self) -> Int { @lease.generation }
 
 pub fn View.has(self, index: Int) -> Bool { 0 <= index < @size }
 
+// The same as `cell`, for an index that's known to lead into the buffer.
+internal fn View.plain_cell(self, index: Int) -> Int { @start + @stride * index }
+
 // Returns the position in the buffer that an index leads to, even if the index is outside the view.
 // It's none only if that's too far away for an Int.
 pub fn View.cell(self, index: Int) -> Int? { Int.of(i128(@start) + i128(@stride) * i128(index)) }

@@ -2,6 +2,7 @@
 
 import ./faults { Access, Action, Call, CellRecord, Fault, Origin, Problem, Region, Stamp }
 import ./reports { Fate, Report, UnreadWrite }
+import ./scratch_buffer { Scratch }
 import ./views { Lease, View }
 
 // Garbage holds no T at all, so there's no way for it to be used by mistake.
@@ -45,88 +46,94 @@ pub fn Watched.new(size: Size) -> Watched<T> {
   }
 }
 
-pub fn Watched.size(self) -> Size { @entries.size }
+pub Watched<T> is Scratch<T> {
+  fn size(self) -> Size { @entries.size }
 
-// Names the work that the next calls are doing, so that a report can say who read or wrote a cell.
-pub fn Watched.step(edit self, name: Str) { @now.step = Frozen.of(Text(name)) }
+  // Names the work that the next calls are doing, so that a report can say who read or wrote a
+  // cell.
+  fn step(edit self, name: Str) { @now.step = Frozen.of(Text(name)) }
 
-// Makes a region of `size` cells that no other region has, and returns a view of all of it.
-pub fn Watched.carve(edit self, name: Str, start: Int, size: Int) -> View fails Fault {
-  @now.number += 1
-  if start < 0 or size < 0 or start > @size() - size {
-    fail @record(:outside_buffer, :carve(name, start, size), none, none)
+  // Makes a region of `size` cells that no other region has, and returns a view of all of it.
+  fn carve(edit self, name: Str, start: Int, size: Int) -> View fails Fault {
+    @now.number += 1
+    if start < 0 or size < 0 or start > @size() - size {
+      fail @record(:outside_buffer, :carve(name, start, size), none, none)
+    }
+
+    if @owners[start..start + size].find_where(owner => owner is not none) is some(offset) {
+      fail @record(:neighbor, :carve(name, start, size), none, start + offset)
+    }
+
+    region_id = @slots.size
+    @slots.push(Slot {
+      region: Frozen.of(Region { name, generation: 1, start, size, since: @now }),
+    })
+
+    @owners[start..start + size].fill(region_id)
+    views.whole(Lease { region_id, generation: 1, start, size })
   }
 
-  if @owners[start..start + size].find_where(owner => owner is not none) is some(offset) {
-    fail @record(:neighbor, :carve(name, start, size), none, start + offset)
+  // Begins a new generation of the view's whole region, and returns a view of all of it. Its older
+  // views stop working, and its values become stale. This doesn't visit the cells, however many.
+  fn reset(edit self, view: View) -> View fails Fault {
+    @now.number += 1
+    if @view_problem(view) is some(problem) { fail @record(problem, :reset(view), view, none) }
+
+    edit slot = @slots[view.lease.region_id]
+    generation = slot.region.generation + 1
+    slot.region = Frozen.of(Region { ..slot.region.value, generation, since: @now })
+    views.whole(Lease { ..view.lease, generation })
   }
 
-  region_id = @slots.size
-  @slots.push(Slot { region: Frozen.of(Region { name, generation: 1, start, size, since: @now }) })
-  @owners[start..start + size].fill(region_id)
-  views.whole(Lease { region_id, generation: 1, start, size })
-}
+  // Ends the view's whole region, so that its cells can be carved again. Its views stop working.
+  fn release(edit self, view: View) fails Fault {
+    @now.number += 1
+    if @view_problem(view) is some(problem) { fail @record(problem, :release(view), view, none) }
 
-// Begins a new generation of the view's whole region, and returns a view of all of it. Its older
-// views stop working, and its values become stale. This doesn't visit the cells, however many.
-pub fn Watched.reset(edit self, view: View) -> View fails Fault {
-  @now.number += 1
-  if @view_problem(view) is some(problem) { fail @record(problem, :reset(view), view, none) }
-
-  edit slot = @slots[view.lease.region_id]
-  generation = slot.region.generation + 1
-  slot.region = Frozen.of(Region { ..slot.region.value, generation, since: @now })
-  views.whole(Lease { ..view.lease, generation })
-}
-
-// Ends the view's whole region, so that its cells can be carved again. Its views stop working.
-pub fn Watched.release(edit self, view: View) fails Fault {
-  @now.number += 1
-  if @view_problem(view) is some(problem) { fail @record(problem, :release(view), view, none) }
-
-  lease = view.lease
-  @slots[lease.region_id].released = @now
-  @owners[lease.start..lease.start + lease.size].fill(none)
-}
-
-// Reads a value in order to use it.
-pub fn Watched.get(edit self, view: View, index: Int) -> T fails Fault {
-  access = @begin(:get, view, index)
-  match @fetch(access) {
-    :value(value) => value
-    :garbage(origin) =>
-      fail @record(origin.problem(), :access(:get, view, index), view, access.cell)
-  }
-}
-
-pub fn Watched.set(edit self, view: View, index: Int, take value: T) fails Fault {
-  write = @begin(:set, view, index)
-  @put(write, :value(value))
-}
-
-// Reads a cell in order to copy it, which is allowed even if it's unwritten or stale.
-pub fn Watched.load(edit self, view: View, index: Int) -> Held<T> fails Fault {
-  access = @begin(:load, view, index)
-  Held { content: @fetch(access) }
-}
-
-// Writes what `load` returned, in this buffer or another. A meaningless value stays meaningless.
-pub fn Watched.store(edit self, view: View, index: Int, take held: Held<T>) fails Fault {
-  write = @begin(:store, view, index)
-  content: Content<T> = match take held.content {
-    :value(value) => :value(value)
-    :garbage(origin) => :garbage(Frozen.of(origin.after_copy(write)))
+    lease = view.lease
+    @slots[lease.region_id].released = @now
+    @owners[lease.start..lease.start + lease.size].fill(none)
   }
 
-  @put(write, content)
-}
+  // Reads a value in order to use it.
+  fn get(edit self, view: View, index: Int) -> T fails Fault {
+    access = @begin(:get, view, index)
+    match @fetch(access) {
+      :value(value) => value
+      :garbage(origin) =>
+        fail @record(origin.problem(), :access(:get, view, index), view, access.cell)
+    }
+  }
 
-// Takes the value out of what `load` returned, in order to use it.
-pub fn Watched.use(edit self, take held: Held<T>) -> T fails Fault {
-  @now.number += 1
-  match take held.content {
-    :value(value) => value
-    :garbage(origin) => fail @record(origin.problem(), :use, none, none)
+  fn set(edit self, view: View, index: Int, take value: T) fails Fault {
+    write = @begin(:set, view, index)
+    @put(write, :value(value))
+  }
+
+  // Reads a cell in order to copy it, which is allowed even if it's unwritten or stale.
+  fn load(edit self, view: View, index: Int) -> Held<T> fails Fault {
+    access = @begin(:load, view, index)
+    Held { content: @fetch(access) }
+  }
+
+  // Writes what `load` returned, in this buffer or another. A meaningless value stays meaningless.
+  fn store(edit self, view: View, index: Int, take held: Held<T>) fails Fault {
+    write = @begin(:store, view, index)
+    content: Content<T> = match take held.content {
+      :value(value) => :value(value)
+      :garbage(origin) => :garbage(Frozen.of(origin.after_copy(write)))
+    }
+
+    @put(write, content)
+  }
+
+  // Takes the value out of what `load` returned, in order to use it.
+  fn use(edit self, take held: Held<T>) -> T fails Fault {
+    @now.number += 1
+    match take held.content {
+      :value(value) => value
+      :garbage(origin) => fail @record(origin.problem(), :use, none, none)
+    }
   }
 }
 

@@ -1,0 +1,45 @@
+// The buffer for code outside its tests: a plain array, with the same calls as a watched one.
+
+import ./scratch_buffer { Scratch }
+import ./views { Lease, View }
+
+// It keeps no records, so the only mistake that it notices is leaving the array, which panics.
+pub type Unwatched<T: Copy + Owned> { pub readonly cells: List<T> }
+
+pub fn Unwatched.new(size: Size, filler: T) -> Unwatched<T> {
+  Unwatched { cells: List.filled(size, filler) }
+}
+
+pub Unwatched<T> is Scratch<T> {
+  fn size(self) -> Size { @cells.size }
+
+  fn step(edit self, _name: Str) {}
+
+  fn carve(edit self, _name: Str, start: Int, size: Int) -> View fails nothing {
+    if start < 0 or size < 0 or start > @cells.size - size {
+      panic("a region has to fit in the buffer")
+    }
+
+    views.whole(Lease { region_id: 0, generation: 1, start, size })
+  }
+
+  fn reset(edit self, view: View) -> View fails nothing {
+    views.whole(Lease { ..view.lease, generation: view.lease.generation + 1 })
+  }
+
+  fn release(edit self, _view: View) fails nothing {}
+
+  fn get(edit self, view: View, index: Int) -> T fails nothing { @cells[view.plain_cell(index)] }
+
+  fn set(edit self, view: View, index: Int, take value: T) fails nothing {
+    @cells[view.plain_cell(index)] = value
+  }
+
+  fn load(edit self, view: View, index: Int) -> T fails nothing { @get(view, index) }
+
+  fn store(edit self, view: View, index: Int, take held: T) fails nothing {
+    @set(view, index, held)
+  }
+
+  fn use(edit self, take held: T) -> T fails nothing { held }
+}
