@@ -46,6 +46,32 @@ pub trait Scratch<T: Copy + Owned> {
   use(edit self, take held: Self.Held) -> T fails Self.Failure
 }
 
+// Each call below is a loop of the calls above, so a fault stops it partway.
+
+pub fn Scratch.fill(edit self, view: View, value: T) fails Self.Failure {
+  for index in 0..view.size { @set(view, index, value) }
+}
+
+// Writes the values from index 0 on. If there are too many, the first extra one is a stray write.
+pub fn Scratch.set_all(edit self, view: View, values: [T]) fails Self.Failure {
+  for index, value in values { @set(view, index, value) }
+}
+
+pub fn Scratch.get_all(edit self, view: View) -> List<T> fails Self.Failure {
+  List.filled_by(view.size, index => @get(view, index))
+}
+
+// Copies all of `from` to the start of `to`, including any cells that are unwritten or stale. The
+// views may overlap. If `to` is too short, the first extra cell is a stray write.
+pub fn Scratch.copy_all(edit self, from: View, to: View) fails Self.Failure {
+  if from.may_overlap(to) {
+    loaded = List.filled_by(from.size, index => @load(from, index))
+    for index, held in take loaded { @store(to, index, held) }
+  } else {
+    for index in 0..from.size { @store(to, index, @load(from, index)) }
+  }
+}
+
 // Runs a test's code with a new buffer. If there's any fault, caught or not, it panics with the
 // whole report, because a test shows a panic's values in full but cuts a failure short. Otherwise
 // it passes on the code's own failure, or returns the report, which may have unread writes.

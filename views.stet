@@ -53,3 +53,17 @@ internal fn View.plain_cell(self, index: Int) -> Int { @start + @stride * index 
 // Returns the position in the buffer that an index leads to, even if the index is outside the view.
 // It's none only if that's too far away for an Int.
 pub fn View.cell(self, index: Int) -> Int? { Int.of(i128(@start) + i128(@stride) * i128(index)) }
+
+// If this is false, the views have no cell in common.
+internal fn View.may_overlap(self, other: View) -> Bool {
+  if @size == 0 or other.size == 0 { return false }
+  (low, high) = @ends()
+  (other_low, other_high) = other.ends()
+  low <= other_high and other_low <= high
+}
+
+// Returns the lowest and highest cells of a view that isn't empty.
+fn View.ends(self) -> (Int, Int) {
+  last = @plain_cell(@size - 1)
+  (min(@start, last), max(@start, last))
+}
