@@ -6,7 +6,8 @@ internal data Lease { region_id: Size, generation: Int, start: Size, size: Size 
 
 // Evenly spaced cells in one region. Index 0 is the cell `start`, and each is `stride` past the
 // last.
-pub type View { internal lease: Lease, start: Int, stride: Int, pub readonly size: Size }
+pub type View { internal readonly lease: Lease, start: Int, stride: Int, pub readonly size: Size }
+  claim every index in 0..@size { @lease.covers(@start + @stride * index) }
 
 // A view that was asked for doesn't fit inside the one that it was to be cut from.
 pub data BadView { first: Int, stride: Int, count: Int, parent_size: Size }
@@ -19,6 +20,9 @@ BadView is Shown {
 }
 
 internal fn whole(lease: Lease) -> View {
+  claim result.lease == lease and result.size == lease.size
+  claim every index: Int { result.position(index) == lease.start + index }
+
   View { lease, start: lease.start, stride: 1, size: lease.size }
 }
 
@@ -28,6 +32,14 @@ pub fn View.slice(self, first: Int, count: Int) -> View fails BadView { @strided
 // Returns a view of this one's indexes `first`, `first + stride` and so on, `count` in all. A
 // negative stride runs backward, and a stride of 0 repeats one cell.
 pub fn View.strided(self, first: Int, stride: Int, count: Int) -> View fails BadView {
+  claim if succeeds { result.lease == @lease and result.size == count }
+  claim if succeeds {
+    every index in 0..count {
+      0 <= first + stride * index < @size
+        and result.position(index) == @position(first + stride * index)
+    }
+  }
+
   refusal = BadView { first, stride, count, parent_size: @size }
   size = Size.of(count) else fail refusal
   last = i128(first) + i128(stride) * (i128(size) - 1)
@@ -67,3 +79,11 @@ fn View.ends(self) -> (Int, Int) {
   last = @plain_cell(@size - 1)
   (min(@start, last), max(@start, last))
 }
+
+// What `cell` means, in arithmetic that can't overflow.
+pub spec fn View.position(self, index: Int) -> Int { @start + @stride * index }
+
+// Whether a cell is in the whole region that the view was cut from.
+pub spec fn View.region_has(self, cell: Int) -> Bool { @lease.covers(cell) }
+
+internal spec fn Lease.covers(self, cell: Int) -> Bool { @start <= cell < @start + @size }
