@@ -87,3 +87,15 @@ pub spec fn View.position(self, index: Int) -> Int { @start + @stride * index }
 pub spec fn View.region_has(self, cell: Int) -> Bool { @lease.covers(cell) }
 
 internal spec fn Lease.covers(self, cell: Int) -> Bool { @start <= cell < @start + @size }
+
+pub spec fn View.shares_region(self, other: View) -> Bool {
+  @lease.region_id == other.lease.region_id
+}
+
+// Whether this has all the cells of the other view's region, in order.
+pub spec fn View.is_whole_region_of(self, other: View) -> Bool {
+  @shares_region(other)
+    and @start == other.lease.start
+    and @stride == 1
+    and @size == other.lease.size
+}

@@ -33,6 +33,40 @@ pub unique type Watched<T: Copy + Owned> {
   pub readonly faults: List<Fault>,
   replaced: List<UnreadWrite>,  // The unread writes that are no longer in `entries`.
 }
+  claim @owners.size == @entries.size
+
+  // The owners agree with the regions that haven't been released, so those can't overlap.
+  claim every slot in @slots { slot.region.start + slot.region.size <= @owners.size }
+  claim every cell, owner in @owners {
+    if owner is some(id) { id < @slots.size and @slots[id].holds(cell) }
+  }
+
+  claim every id, slot in @slots {
+    every cell in 0..@owners.size {
+      if slot.holds(cell) { @owners[cell] == id }
+    }
+  }
+
+  // Nothing is stamped with a later call, so a new generation is newer than every write.
+  claim every slot in @slots { slot.region.since.number <= @now.number }
+  claim every last in @entries {
+    if last is some(entry) { entry.write.stamp.number <= @now.number }
+  }
+
+  // A view that has ended stays that way, and only a reset or a release can end one.
+  claim every pub method {
+    every view: View {
+      if (old self).has_ended(view) { @has_ended(view) }
+    }
+  }
+
+  claim every pub method except [reset, release] { @keeps_views(old self) }
+
+  // Each call that fails adds a fault, and none is ever changed or removed.
+  claim every pub method {
+    @faults.size == old @faults.size + (if fails { 1 } else { 0 })
+      and identical(@faults[..old @faults.size], old @faults)
+  }
 
 // Makes a buffer whose cells are all unwritten, and in no region.
 pub fn Watched.new(size: Size) -> Watched<T> {
@@ -55,6 +89,12 @@ pub Watched<T> is Scratch<T> {
 
   // Makes a region of `size` cells that no other region has, and returns a view of all of it.
   fn carve(edit self, name: Str, start: Int, size: Int) -> View fails Fault {
+    claim succeeds == (old self).has_room(start, size)
+    claim if succeeds { @is_live(result) and result.size == size }
+    claim if succeeds {
+      every index: Int { result.position(index) == start + index }
+    }
+
     @now.number += 1
     if start < 0 or size < 0 or start > @size() - size {
       fail @record(:outside_buffer, :carve(name, start, size), none, none)
@@ -76,6 +116,10 @@ pub Watched<T> is Scratch<T> {
   // Begins a new generation of the view's whole region, and returns a view of all of it. Its older
   // views stop working, and its values become stale. This doesn't visit the cells, however many.
   fn reset(edit self, view: View) -> View fails Fault {
+    claim succeeds == (old self).is_live(view)
+    claim if succeeds { @is_live(result) and result.is_whole_region_of(view) }
+    claim if succeeds { @ends_only_region_of(view, old self) } else { @keeps_views(old self) }
+
     @now.number += 1
     if @view_problem(view) is some(problem) { fail @record(problem, :reset(view), view, none) }
 
@@ -87,6 +131,9 @@ pub Watched<T> is Scratch<T> {
 
   // Ends the view's whole region, so that its cells can be carved again. Its views stop working.
   fn release(edit self, view: View) fails Fault {
+    claim succeeds == (old self).is_live(view)
+    claim if succeeds { @ends_only_region_of(view, old self) } else { @keeps_views(old self) }
+
     @now.number += 1
     if @view_problem(view) is some(problem) { fail @record(problem, :release(view), view, none) }
 
@@ -191,6 +238,8 @@ fn Watched.fetch(edit self, access: Access) -> Content<T> {
 }
 
 fn Watched.put(edit self, take write: Access, take content: Content<T>) {
+  proved require write.stamp.number == @now.number
+
   cell = write.cell
   if @entries[cell] is some(entry) and entry.is_unread() {
     fate: Fate = if entry.is_from(write.region) { :overwritten(write.stamp) } else { :discarded }
@@ -248,4 +297,49 @@ fn Watched.record(
 
   @faults.push(fault)
   fault
+}
+
+// The claims above are written in terms of these definitions, which are never compiled.
+
+spec fn Slot.holds(self, cell: Int) -> Bool {
+  @released is none and @region.start <= cell < @region.start + @region.size
+}
+
+// Whether these cells are all in the buffer, and in no region.
+pub spec fn Watched.has_room(self, start: Int, size: Int) -> Bool {
+  start >= 0
+    and size >= 0
+    and start + size <= @owners.size
+    and every cell in start..start + size { @owners[cell] is none }
+}
+
+// Whether the view is of one of this buffer's regions, in its current generation.
+pub spec fn Watched.is_live(self, view: View) -> Bool {
+  lease = view.lease
+  slot = @slots.get(lease.region_id) else return false
+  slot.released is none
+    and slot.region.generation == lease.generation
+    and slot.region.start == lease.start
+    and slot.region.size == lease.size
+}
+
+// Whether the view's region has been reset or released since the view was made.
+pub spec fn Watched.has_ended(self, view: View) -> Bool {
+  slot = @slots.get(view.lease.region_id) else return false
+  slot.released is not none or view.lease.generation < slot.region.generation
+}
+
+// Of the views that were live before, those of this view's region have ended, and no others.
+pub spec fn Watched.ends_only_region_of(self, view: View, before: Watched<T>) -> Bool {
+  every other: View {
+    if before.is_live(other) {
+      if other.shares_region(view) { @has_ended(other) } else { @is_live(other) }
+    }
+  }
+}
+
+pub spec fn Watched.keeps_views(self, before: Watched<T>) -> Bool {
+  every view: View {
+    if before.is_live(view) { @is_live(view) }
+  }
 }
