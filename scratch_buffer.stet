@@ -8,6 +8,8 @@ import ./unwatched
 import ./views
 import ./watched
 
+pub type Meaning<T> = watched.Meaning<T>
+
 pub type Watched<T: Copy + Owned> = watched.Watched<T>
 pub type Held<T: Copy + Owned> = watched.Held<T>
 pub type Unwatched<T: Copy + Owned> = unwatched.Unwatched<T>

@@ -68,8 +68,19 @@ pub unique type Watched<T: Copy + Owned> {
       and identical(@faults[..old @faults.size], old @faults)
   }
 
+  claim every pub method { @entries.size == old @entries.size }
+
+  // Only a write, a reset or a release changes what a cell means, and not if it's refused.
+  claim every pub method {
+    if fails { @keeps_cells(old self, 0, 0) }
+  }
+  claim every pub method except [set, store, reset, release] { @keeps_cells(old self, 0, 0) }
+
 // Makes a buffer whose cells are all unwritten, and in no region.
 pub fn Watched.new(size: Size) -> Watched<T> {
+  claim result.size() == size and result.has_room(0, size) and result.faults.is_empty()
+  claim every cell in 0..size { result.meaning(cell) is :garbage(source) and source == cell }
+
   Watched {
     entries: List.filled(size, none),
     owners: List.filled(size, none),
@@ -119,6 +130,7 @@ pub Watched<T> is Scratch<T> {
     claim succeeds == (old self).is_live(view)
     claim if succeeds { @is_live(result) and result.is_whole_region_of(view) }
     claim if succeeds { @ends_only_region_of(view, old self) } else { @keeps_views(old self) }
+    claim if succeeds { @wipes_only_region_of(view, old self) }
 
     @now.number += 1
     if @view_problem(view) is some(problem) { fail @record(problem, :reset(view), view, none) }
@@ -133,6 +145,7 @@ pub Watched<T> is Scratch<T> {
   fn release(edit self, view: View) fails Fault {
     claim succeeds == (old self).is_live(view)
     claim if succeeds { @ends_only_region_of(view, old self) } else { @keeps_views(old self) }
+    claim if succeeds { @wipes_only_region_of(view, old self) }
 
     @now.number += 1
     if @view_problem(view) is some(problem) { fail @record(problem, :release(view), view, none) }
@@ -144,6 +157,14 @@ pub Watched<T> is Scratch<T> {
 
   // Reads a value in order to use it.
   fn get(edit self, view: View, index: Int) -> T fails Fault {
+    claim if not (old self).reaches(view, index) { fails }
+    claim if (old self).reaches(view, index) {
+      match (old self).meaning(view.position(index)) {
+        :value(value) => succeeds and identical(result, value)
+        :garbage(source) => fails and @last_fault_blames(source)
+      }
+    }
+
     access = @begin(:get, view, index)
     match @fetch(access) {
       :value(value) => value
@@ -153,18 +174,38 @@ pub Watched<T> is Scratch<T> {
   }
 
   fn set(edit self, view: View, index: Int, take value: T) fails Fault {
+    claim succeeds == (old self).reaches(view, index)
+    claim if succeeds {
+      @writes_only(view.position(index), :value(old value), old self)
+    }
+
+    // The harm: whatever the index, it never damages a cell of another region.
+    claim @keeps_cells(old self, view.lease.start, view.lease.size)
+
     write = @begin(:set, view, index)
     @put(write, :value(value))
   }
 
   // Reads a cell in order to copy it, which is allowed even if it's unwritten or stale.
   fn load(edit self, view: View, index: Int) -> Held<T> fails Fault {
+    claim succeeds == (old self).reaches(view, index)
+    claim if succeeds {
+      identical(result.meaning(), (old self).meaning(view.position(index)))
+    }
+
     access = @begin(:load, view, index)
     Held { content: @fetch(access) }
   }
 
   // Writes what `load` returned, in this buffer or another. A meaningless value stays meaningless.
   fn store(edit self, view: View, index: Int, take held: Held<T>) fails Fault {
+    claim succeeds == (old self).reaches(view, index)
+    claim if succeeds {
+      @writes_only(view.position(index), (old held).meaning(), old self)
+    }
+
+    claim @keeps_cells(old self, view.lease.start, view.lease.size)
+
     write = @begin(:store, view, index)
     content: Content<T> = match take held.content {
       :value(value) => :value(value)
@@ -176,6 +217,11 @@ pub Watched<T> is Scratch<T> {
 
   // Takes the value out of what `load` returned, in order to use it.
   fn use(edit self, take held: Held<T>) -> T fails Fault {
+    claim match (old held).meaning() {
+      :value(value) => succeeds and identical(result, value)
+      :garbage(source) => fails and @last_fault_blames(source)
+    }
+
     @now.number += 1
     match take held.content {
       :value(value) => value
@@ -196,6 +242,8 @@ pub fn Watched.inspect(self, cell: Int) -> CellRecord? {
 
 // Returns every fault so far, and every write that hasn't been read.
 pub fn Watched.report(self) -> Report {
+  claim identical(result.faults, @faults)
+
   var unread = copy @replaced
   for cell, last in @entries {
     if last is some(entry) and entry.is_unread() {
@@ -214,6 +262,8 @@ pub fn Watched.report(self) -> Report {
 // Fails with the report if there has been any fault, even one that was caught. End a test with
 // this.
 pub fn Watched.check(self) fails Report {
+  claim succeeds == @faults.is_empty()
+
   if not @faults.is_empty() { fail @report() }
 }
 
@@ -342,4 +392,54 @@ pub spec fn Watched.keeps_views(self, before: Watched<T>) -> Bool {
   every view: View {
     if before.is_live(view) { @is_live(view) }
   }
+}
+
+pub spec fn Watched.reaches(self, view: View, index: Int) -> Bool {
+  @is_live(view) and 0 <= index < view.size
+}
+
+// What a cell means to the code: a value, or garbage that began in the cell with this position.
+pub spec type Meaning<T: Copy + Owned> = value(T) | garbage(Int)
+
+spec fn Content.meaning(self) -> Meaning<T> {
+  match self {
+    :value(value) => :value(value)
+    :garbage(origin) => :garbage(origin.first_read.cell)
+  }
+}
+
+pub spec fn Held.meaning(self) -> Meaning<T> { @content.meaning() }
+
+pub spec fn Watched.meaning(self, cell: Int) -> Meaning<T> {
+  if 0 <= cell < @entries.size
+      and @owners[cell] is some(id)
+      and @entries[cell] is some(entry)
+      and entry.write.stamp.number > @slots[id].region.since.number {
+    entry.content.meaning()
+  } else {
+    :garbage(cell)
+  }
+}
+
+// Every cell means what it did before, apart from the `count` that begin at `start`.
+pub spec fn Watched.keeps_cells(self, before: Watched<T>, start: Int, count: Int) -> Bool {
+  every cell in 0..@entries.size {
+    start <= cell < start + count or identical(@meaning(cell), before.meaning(cell))
+  }
+}
+
+pub spec fn Watched.writes_only(self, cell: Int, meaning: Meaning<T>, before: Watched<T>) -> Bool {
+  0 <= cell < @entries.size and identical(@meaning(cell), meaning) and @keeps_cells(before, cell, 1)
+}
+
+pub spec fn Watched.wipes_only_region_of(self, view: View, before: Watched<T>) -> Bool {
+  Lease { start, size, .. } = view.lease
+  @keeps_cells(before, start, size)
+    and every cell in start..start + size { @meaning(cell) is :garbage(source) and source == cell }
+}
+
+// Whether the latest fault is for using garbage that began in this cell.
+pub spec fn Watched.last_fault_blames(self, source: Int) -> Bool {
+  fault = @faults.last() else return false
+  fault.problem is :unwritten(origin) | :stale_value(origin) and origin.first_read.cell == source
 }
