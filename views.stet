@@ -99,3 +99,12 @@ pub spec fn View.is_whole_region_of(self, other: View) -> Bool {
     and @stride == 1
     and @size == other.lease.size
 }
+
+// Whether two views, which may be from different buffers, and their regions are in the same places.
+pub spec fn View.has_same_cells(self, other: View) -> Bool {
+  @start == other.start
+    and @stride == other.stride
+    and @size == other.size
+    and @lease.start == other.lease.start
+    and @lease.size == other.lease.size
+}

@@ -1,5 +1,7 @@
 // The buffer that tests use. It checks every call against what it knows of each cell.
 
+must only panic explicitly
+
 import ./faults { Access, Action, Call, CellRecord, Fault, Origin, Problem, Region, Stamp }
 import ./reports { Fate, Report, UnreadWrite }
 import ./scratch_buffer { Scratch }
@@ -136,7 +138,8 @@ pub Watched<T> is Scratch<T> {
     if @view_problem(view) is some(problem) { fail @record(problem, :reset(view), view, none) }
 
     edit slot = @slots[view.lease.region_id]
-    generation = slot.region.generation + 1
+    var generation = slot.region.generation
+    generation += 1
     slot.region = Frozen.of(Region { ..slot.region.value, generation, since: @now })
     views.whole(Lease { ..view.lease, generation })
   }
@@ -279,6 +282,8 @@ fn Watched.begin(edit self, action: Action, view: View, index: Int) -> Access fa
 }
 
 fn Watched.fetch(edit self, access: Access) -> Content<T> {
+  proved require access.cell < @entries.size
+
   if edit @entries[access.cell] is some(entry) and entry.is_from(access.region) {
     entry.was_read = true
     return entry.content
@@ -288,7 +293,7 @@ fn Watched.fetch(edit self, access: Access) -> Content<T> {
 }
 
 fn Watched.put(edit self, take write: Access, take content: Content<T>) {
-  proved require write.stamp.number == @now.number
+  proved require write.cell < @entries.size and write.stamp.number == @now.number
 
   cell = write.cell
   if @entries[cell] is some(entry) and entry.is_unread() {

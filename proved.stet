@@ -1,0 +1,124 @@
+// Laws about whole runs of calls. This file is only here for its proofs, and users can't import it.
+
+import ./unwatched { Unwatched }
+import ./views { View }
+import ./watched { Held, Watched }
+
+// Any call that changes a buffer. A Size picks one of the views or held values made so far.
+pub type Command =
+  | step(Text)
+  | carve(Text, Int, Int)
+  | cut(Size, Int, Int, Int)
+  | reset(Size)
+  | release(Size)
+  | get(Size, Int)
+  | set(Size, Int, Int)
+  | load(Size, Int)
+  | store(Size, Int, Size)
+  | use(Size)
+
+// What the same call returned on a watched buffer and on a plain array.
+data Twins<W, P> { watched: W, plain: P }
+
+// Runs the commands on a watched buffer, and those that it allows on a plain array too. Every value
+// that's read is the same in both, whatever the array held at first.
+pub fn reads_match_a_plain_array(size: Size, filler: Int, commands: [Command]) -> Bool {
+  claim result
+
+  var watched = Watched<Int>.new(size), plain = Unwatched<Int>.new(size, filler)
+  var views = List<Twins<View, View>>(), helds = List<Twins<Held<Int>, Int>>()
+  for command in commands {
+    invariant plain.cells.size == watched.size()
+    invariant every cell, plain_value in plain.cells {
+      if watched.meaning(cell) is :value(value) { value == plain_value }
+    }
+
+    invariant every view in views { view.watched.has_same_cells(view.plain) }
+    invariant every held in helds {
+      if held.watched.meaning() is :value(value) { value == held.plain }
+    }
+
+    {
+      match command {
+        :step(name) => {
+          watched.step(name)
+          plain.step(name)
+        }
+        :carve(name, start, count) => views.push(Twins {
+          watched: watched.carve(name, start, count),
+          plain: plain.carve(name, start, count),
+        })
+        :cut(pick, first, stride, count) => if views.get(pick) is some(view) {
+          views.push(Twins {
+            watched: view.watched.strided(first, stride, count),
+            plain: view.plain.strided(first, stride, count),
+          })
+        }
+        :reset(pick) => if views.get(pick) is some(view) {
+          views.push(Twins { watched: watched.reset(view.watched), plain: plain.reset(view.plain) })
+        }
+        :release(pick) => if views.get(pick) is some(view) {
+          watched.release(view.watched)
+          plain.release(view.plain)
+        }
+        :get(pick, index) => if views.get(pick) is some(view) {
+          if watched.get(view.watched, index) != plain.get(view.plain, index) { return false }
+        }
+        :set(pick, index, value) => if views.get(pick) is some(view) {
+          watched.set(view.watched, index, value)
+          plain.set(view.plain, index, value)
+        }
+        :load(pick, index) => if views.get(pick) is some(view) {
+          helds.push(Twins {
+            watched: watched.load(view.watched, index),
+            plain: plain.load(view.plain, index),
+          })
+        }
+        :store(pick, index, held_pick) => if views.get(pick) is some(view)
+            and helds.get(held_pick) is some(held) {
+          watched.store(view.watched, index, held.watched)
+          plain.store(view.plain, index, held.plain)
+        }
+        :use(pick) => if helds.get(pick) is some(held) {
+          if watched.use(held.watched) != plain.use(held.plain) { return false }
+        }
+      }
+    } catch _ {}
+  }
+
+  true
+}
+
+// A cell of a view.
+pub data Spot { view: View, index: Int }
+
+// Copies garbage from each spot to the next, and then uses the last copy. That's always a fault,
+// which names the cell where the garbage began.
+pub fn use_a_copy(edit scratch: Watched<Int>, first: Spot, route: [Spot], source: Int) {
+  proved require scratch.reaches(first.view, first.index)
+  proved require every spot in route { scratch.reaches(spot.view, spot.index) }
+  proved require scratch.meaning(first.view.position(first.index)) is :garbage(cell)
+    and cell == source
+  claim fails and scratch.last_fault_blames(source)
+  claim scratch.faults.size == old scratch.faults.size + 1
+
+  var from = first
+  for to in route {
+    invariant scratch.keeps_views(old scratch) and scratch.reaches(from.view, from.index)
+    invariant scratch.meaning(from.view.position(from.index)) is :garbage(cell) and cell == source
+    invariant scratch.faults.size == old scratch.faults.size
+
+    scratch.store(to.view, to.index, scratch.load(from.view, from.index))
+    from = to
+  }
+
+  _ = scratch.get(from.view, from.index)
+}
+
+// Watched claims that a view that has ended stays that way, and each call claims that it refuses a
+// view that isn't live. This joins the two.
+pub proof fn an_ended_view_is_not_live(scratch: Watched<Int>, view: View) {
+  require scratch.has_ended(view)
+
+  claim not scratch.is_live(view)
+}
