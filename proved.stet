@@ -28,7 +28,6 @@ pub fn reads_match_a_plain_array(size: Size, filler: Int, commands: [Command]) -
   var watched = Watched<Int>.new(size), plain = Unwatched<Int>.new(size, filler)
   var views = List<Twins<View, View>>(), helds = List<Twins<Held<Int>, Int>>()
   for command in commands {
-    invariant plain.cells.size == watched.size()
     invariant every cell, plain_value in plain.cells {
       if watched.meaning(cell) is :value(value) { value == plain_value }
     }
@@ -104,9 +103,7 @@ pub fn use_a_copy(edit scratch: Watched<Int>, first: Spot, route: [Spot], source
 
   var from = first
   for to in route {
-    invariant scratch.keeps_views(old scratch) and scratch.reaches(from.view, from.index)
     invariant scratch.meaning(from.view.position(from.index)) is :garbage(cell) and cell == source
-    invariant scratch.faults.size == old scratch.faults.size
 
     scratch.store(to.view, to.index, scratch.load(from.view, from.index))
     from = to
