@@ -54,3 +54,16 @@ test "huge and negative numbers are refused, and don't overflow" {
   expect view.slice(0, -1) fails BadView { .. }
   expect view.cell(huge) is none
 }
+
+test "a refusal says what was asked for" {
+  said = "{ten_cells_from_100().strided(2, 3, 4).size}" catch refusal { "{refusal}" }
+  expect said == "can't take 4 cells from index 2 with stride 3 out of a view of 10 cells"
+}
+
+// Any stride fits a view of one cell, so this is the only way for a view's own numbers to overflow.
+test "a view whose start or stride is too large for an Int is refused" {
+  single = ten_cells_from_100().strided(0, Int.max_value(), 1)
+  expect cells_of(single) == [100]
+  expect single.strided(0, 2, 1) fails BadView { .. }
+  expect single.slice(1, 0) fails BadView { .. }
+}

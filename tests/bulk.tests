@@ -62,3 +62,10 @@ test "a copy takes the values from before it began, however its views overlap" {
     }
   }
 }
+
+test "an empty view can be copied, but nothing can be copied into one" {
+  var scratch = Watched<Int>.new(2)
+  pair = scratch.carve("pair", 0, 2)
+  scratch.copy_all(pair.slice(2, 0), pair)
+  expect scratch.copy_all(pair, pair.slice(1, 0)) fails Fault { problem: :outside_view, .. }
+}
