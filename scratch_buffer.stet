@@ -73,22 +73,3 @@ pub fn Scratch.copy_all(edit self, from: View, to: View) fails Self.Failure {
     for index in 0..from.size { @store(to, index, @load(from, index)) }
   }
 }
-
-// Runs a test's code with a new buffer. If there's any fault, caught or not, it panics with the
-// whole report, because a test shows a panic's values in full but cuts a failure short. Otherwise
-// it passes on the code's own failure, or returns the report, which may have unread writes.
-pub fn watch<T: Copy + Owned, E>(size: Size, run: fn(edit Watched<T>) fails E) -> ignorable Report
-    fails E {
-  var scratch = Watched<T>.new(size)
-  run(edit scratch) catch problem {
-    panic_on_fault(scratch)
-    fail problem
-  }
-
-  panic_on_fault(scratch)
-  scratch.report()
-}
-
-fn panic_on_fault<T: Copy + Owned>(scratch: Watched<T>) {
-  scratch.check() catch report { panic("the scratch buffer was misused: {report}") }
-}

@@ -270,6 +270,28 @@ pub fn Watched.check(self) fails Report {
   if not @faults.is_empty() { fail @report() }
 }
 
+// Runs a test's code with a new buffer, and passes on its result or its own failure. But if there's
+// any fault, caught or not, it panics with the whole report, because a test shows a panic's values
+// in full and cuts a failure short. Put `expect` around this call: an `expect` inside `code` would
+// end the test at a fault, before the report could be shown.
+pub fn Watched.run<T: Copy + Owned, R: Owned, E>(
+  size: Size,
+  code: fn(edit Watched<T>) -> R fails E,
+) -> R fails E {
+  var scratch = Watched<T>.new(size)
+  outcome = code(edit scratch) catch problem {
+    scratch.panic_on_fault()
+    fail problem
+  }
+
+  scratch.panic_on_fault()
+  outcome
+}
+
+fn Watched.panic_on_fault(self) {
+  @check() catch report { panic("the scratch buffer was misused: {report}") }
+}
+
 // Counts a read or a write, and checks that it may go ahead.
 fn Watched.begin(edit self, action: Action, view: View, index: Int) -> Access fails Fault {
   @now.number += 1

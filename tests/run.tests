@@ -1,23 +1,27 @@
 import runtime
-import scratch_buffer { watch }
+import scratch_buffer { Watched }
 import sim
 import tasks
 
-test "a clean run returns its report" {
-  report = watch<Int>(4, (edit scratch) => scratch.set(scratch.carve("sums", 0, 4), 0, 7))
+test "a clean run returns the code's result, even with a write that's never read" {
+  report = Watched<Int>.run(4, (edit scratch) => {
+    scratch.set(scratch.carve("sums", 0, 4), 0, 7)
+    scratch.report()
+  })
+
   expect report.faults.is_empty() and report.unread.size == 1
 }
 
 data OutOfPaper {}
 
 test "the code's own failure passes through" {
-  expect watch<Int>(4, (edit _scratch) => fail OutOfPaper {}) fails OutOfPaper {}
+  expect Watched<Int>.run(4, (edit _scratch) => fail OutOfPaper {}) fails OutOfPaper {}
 }
 
 test "a fault causes a panic, whether or not it's caught" {
   sim.allow_panics(1)
   is_caught = each(true, false)
-  expect tasks.isolated(() => watch<Int>(4, (edit scratch) => {
+  expect tasks.isolated(() => Watched<Int>.run(4, (edit scratch) => {
     _ = scratch.get(scratch.carve("sums", 0, 4), 0) catch fault {
       if is_caught { 0 } else { fail fault }
     }
