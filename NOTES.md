@@ -7,6 +7,9 @@
   the report lists the copy, which is where the value was lost, and not the first write.
 - **Does the code go on after a bad access?** Here the call fails and changes no cell. The buffer
   also keeps the fault, in case the code under test catches the failure.
+- **Should a view be tied to one buffer?** A buffer has no identity without the Random port, which
+  every importer would have to grant. So two buffers that are carved alike accept each other's
+  views, and each checks them against its own cells.
 
 ## Rules that must always hold
 1. Correct code is never refused, and reads exactly the values that it would get from a plain array.
@@ -16,3 +19,18 @@
 4. A write never changes a cell outside its view, so it can't damage a neighboring region.
 5. The report has every fault, even one that my code caught.
 6. The report lists every write that was never read, and none that was.
+
+## Other rules
+- A report names a writer by the step that the code last named, which is "start" at first, and by
+  the number of the call. Every carve, reset, release, get, set, load, store and use is counted.
+- Generations start at 1. Carving the same cells again makes a new region, even with the same name.
+- A value that was loaded or copied before its region was reset stays good.
+- A cell is stale, and not unwritten, if anything was ever written to it, even a copy of garbage.
+- An origin lists the latest 8 copies of its value, and counts the earlier ones.
+- A copy of an unwritten or stale cell is never listed as an unread write.
+- A refused read doesn't count as a read.
+- A call on a whole view stops at its first fault, and keeps the writes that it had made. With
+  nothing to read or write, it checks nothing.
+- A slice that doesn't fit fails at once with `BadView`. That isn't a fault in the report, since no
+  buffer is involved.
+- An `Unwatched` checks only that it stays inside its array, and panics if it doesn't.
