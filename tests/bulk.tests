@@ -69,3 +69,63 @@ test "an empty view can be copied, but nothing can be copied into one" {
   scratch.copy_all(pair.slice(2, 0), pair)
   expect scratch.copy_all(pair, pair.slice(1, 0)) fails Fault { problem: :outside_view, .. }
 }
+
+test "a partly written window can be shifted, and its gap moves with it" {
+  var scratch = Watched<Int>.new(4)
+  var window = scratch.carve("window", 0, 4)
+  is_stale = each(false, true)
+  if is_stale {
+    scratch.fill(window, 9)
+    window = scratch.reset(window)
+  }
+
+  scratch.set_all(window, [1, 2])
+  scratch.copy_all(window.slice(0, 3), window.slice(1, 3))
+  expect scratch.get_all(window.slice(0, 3)) == [1, 1, 2] and scratch.faults.is_empty()
+
+  expect scratch.get(window, 3) fails _
+  expect scratch.faults[0].problem is :unwritten(origin) | :stale_value(origin)
+    and origin.first_read.cell == 2
+    and origin.copy_count == 1
+    and (origin.stale_write is not none) == is_stale
+}
+
+test "an overlapping copy that doesn't fit is a stray write, after the cells that do" {
+  var scratch = Watched<Int>.new(5)
+  window = scratch.carve("window", 0, 4)
+  next = scratch.carve("next", 4, 1)
+  scratch.set_all(window, [1, 2, 3, 4])
+  scratch.set(next, 0, 5)
+
+  expect scratch.copy_all(window, window.slice(1, 3)) fails Fault {
+    problem: :neighbor,
+    call: :access(:store, _, 3),
+    ..,
+  }
+
+  expect scratch.faults.size == 1
+  expect scratch.get_all(window) == [1, 1, 2, 3] and scratch.get(next, 0) == 5
+}
+
+// A shortcut for long views, such as working in chunks, would be missed by the tests above.
+fn shifted<S: Scratch<Int>>(edit scratch: S, samples: [Int], from: Int, to: Int) -> List<Int> {
+  row = scratch.carve("row", 0, scratch.size())
+  scratch.fill(row, -1)
+  scratch.set_all(row.slice(from, samples.size), samples)
+  scratch.copy_all(row.slice(from, samples.size), row.slice(to, samples.size))
+  scratch.get_all(row)
+}
+
+test "a long view is filled, written, copied and read to its end" {
+  samples = List.filled_by(5000, index => Int(index))
+  (from, to) = each((0, 1), (1, 0), (0, 4999), (4999, 0), (0, 5000), (5000, 0))
+  var expected = List.filled(12_000, -1)
+  for start in [from, to] {
+    for index, sample in samples { expected[start + index] = sample }
+  }
+
+  var plain = Unwatched<Int>.new(12_000, 0)
+  expect shifted(edit plain, samples, from, to) == expected
+  expect Watched<Int>.run(12_000, (edit scratch) => shifted(edit scratch, samples, from, to))
+    == expected
+}
