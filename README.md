@@ -34,18 +34,20 @@ test "it only uses what it wrote" {
 Change that sum to `scratch.get_all(evens).sum()`, and the program still prints 4, by luck. But the test stops with:
 
 ```
-1 fault
+  logged  faults = 1 fault
 call 16 in step "add up": get at index 2 of a view of size 4 needs a value that was never written
   region: evens (generation 1, 4 cells from 8), since call 2 in step "start"
   cell 10 belongs to evens (generation 1, 4 cells from 8)
   its last write: store evens[2] (cell 10, generation 1), call 11 in step "gather"
   origin: load input[4] (cell 4, generation 1), call 10 in step "gather"
   copied by: store evens[2] (cell 10, generation 1), call 11 in step "gather"
-1 write was never read
+  logged  unread = 1 write was never read
 step "gather": 1 write to input[1], still in the buffer
 ```
 
 In `input[4]`, the 4 counts from the start of the region, while `cell 4` counts from the start of the buffer. demo/main.stet is a whole program, whose bug is a stale value.
+
+A test shows only the first 2,000 bytes of each of those two parts, which is room for about seven faults, or two that have long trails of copies. It marks a cut with `…`, and the counts are always of everything. To see the rest, use `Watched.new`, and look through `scratch.report()` or print it from a program, as the demo does.
 
 ## Calls
 | On either buffer | |

@@ -14,11 +14,27 @@ pub data UnreadWrite { write: Access, fate: Fate }
 pub data Report { faults: List<Fault>, unread: List<UnreadWrite> }
 
 Report is Shown {
-  fn text(self) -> Text {
-    var lines: List<Text> = [@faults.size.with_noun("fault", "faults")]
-    for fault in @faults { lines.push("{fault}") }
-    lines.push(@unread.size.with_noun("write was never read", "writes were never read"))
-    (lines + unread_lines(@unread)).join("\n")
+  fn text(self) -> Text { "{@fault_section()}\n{@unread_section()}" }
+}
+
+// One of a report's two parts. It isn't just a Text, which a panic would show quoted, on one line.
+internal type Section { heading: Text, lines: List<Text> }
+
+Section is Shown {
+  fn text(self) -> Text { ([@heading].list() + @lines).join("\n") }
+}
+
+internal fn Report.fault_section(self) -> Section {
+  Section {
+    heading: @faults.size.with_noun("fault", "faults"),
+    lines: @faults.map(fault => "{fault}"),
+  }
+}
+
+internal fn Report.unread_section(self) -> Section {
+  Section {
+    heading: @unread.size.with_noun("write was never read", "writes were never read"),
+    lines: unread_lines(@unread),
   }
 }
 

@@ -271,9 +271,10 @@ pub fn Watched.check(self) fails Report {
 }
 
 // Runs a test's code with a new buffer, and passes on its result or its own failure. But if there's
-// any fault, caught or not, it panics with the whole report, because a test shows a panic's values
-// in full and cuts a failure short. Put `expect` around this call: an `expect` inside `code` would
-// end the test at a fault, before the report could be shown.
+// any fault, caught or not, it panics with the report, because a test shows much more of a panic
+// than of a failure: the first 2,000 bytes about the faults, and as much about the unread writes.
+// Put `expect` around this call: an `expect` inside `code` would end the test at a fault, before
+// the report could be shown.
 pub fn Watched.run<T: Copy + Owned, R: Owned, E>(
   size: Size,
   code: fn(edit Watched<T>) -> R fails E,
@@ -289,7 +290,12 @@ pub fn Watched.run<T: Copy + Owned, R: Owned, E>(
 }
 
 fn Watched.panic_on_fault(self) {
-  @check() catch report { panic("the scratch buffer was misused: {report}") }
+  @check() catch report {
+    // A test cuts each value short by itself, so with two, the faults can't crowd out the rest.
+    faults = report.fault_section()
+    unread = report.unread_section()
+    panic("the scratch buffer was misused: {faults} {unread}")
+  }
 }
 
 // Counts a read or a write, and checks that it may go ahead.

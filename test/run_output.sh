@@ -1,0 +1,92 @@
+#!/bin/sh
+# Checks what a user sees when Watched.run stops a test. Only the test runner is shown a panic's
+# values, so this writes tests that fail, and reads what the runner prints.
+set -eu
+
+mkdir -p tmp
+folder=$(mktemp -d tmp/run_output.XXXXXX)
+trap 'rm -r "$folder"' EXIT
+
+cat > "$folder/failing.tests" <<'END'
+import scratch_buffer { Scratch, Watched }
+
+data OutOfPaper {}
+
+fn misuse(edit scratch: Watched<Int>, caught_faults: Int) {
+  row = scratch.carve("row", 0, 4)
+  scratch.step("work")
+  scratch.set(row, 1, 7)
+  for _ in 0..caught_faults { _ = scratch.get(row, 0) catch _ { 0 } }
+}
+
+test "uncaught" {
+  Watched<Int>.run(8, (edit scratch) => {
+    misuse(edit scratch, 1)
+    scratch.set(scratch.carve("pair", 4, 2), 2, 0)
+  })
+}
+
+test "gives up" {
+  Watched<Int>.run(8, (edit scratch) => {
+    misuse(edit scratch, 2)
+    fail OutOfPaper {}
+  })
+}
+
+test "many" { Watched<Int>.run(8, (edit scratch) => misuse(edit scratch, 400)) }
+END
+
+# Runs one of those tests, which has to fail.
+run() {
+  if stet test "$folder/failing.tests" --only "$1" > "$folder/output" 2>&1; then
+    echo "the test \"$1\" passed, though it has a fault"
+    exit 1
+  fi
+}
+
+# The output has to contain the lines on standard input, together and in order.
+shows() {
+  wanted=$(cat)
+  case $(cat "$folder/output") in
+    *"$wanted"*) ;;
+    *) printf 'expected:\n%s\n\nin:\n' "$wanted"; cat "$folder/output"; exit 1 ;;
+  esac
+}
+
+run uncaught
+shows <<'END'
+2 faults
+call 3 in step "work": get at index 0 of a view of size 4 needs a value that was never written
+  region: row (generation 1, 4 cells from 0), since call 1 in step "start"
+  cell 0 belongs to row (generation 1, 4 cells from 0)
+  origin: get row[0] (cell 0, generation 1), call 3 in step "work"
+call 5 in step "work": set at index 2 of a view of size 2 strays out of its region
+  region: pair (generation 1, 2 cells from 4), since call 4 in step "work"
+  cell 6 belongs to no region
+END
+shows <<'END'
+1 write was never read
+step "work": 1 write to row[1], still in the buffer
+END
+
+# The code's own failure doesn't hide the faults that it caught.
+run "gives up"
+shows <<'END'
+2 faults
+call 3 in step "work": get at index 0
+END
+
+# The runner cuts a long value short, as README.md says. The count, the first faults and the unread
+# writes still have to be shown.
+run many
+shows <<'END'
+400 faults
+call 3 in step "work": get at index 0 of a view of size 4 needs a value that was never written
+END
+shows <<'END'
+  origin: get row[0] (cell 0, generation 1), call 8 in step "work"
+END
+shows <<'END'
+1 write was never read
+step "work": 1 write to row[1], still in the buffer
+END
