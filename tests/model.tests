@@ -1,7 +1,9 @@
-// Compares the buffer with a slow model that's written from the spec. The model has no generations
-// or strides: a view is a list of cells, and a reset visits every view and cell that it affects.
+// Compares the buffer with a slow model that's written from the spec, down to each detail of each
+// fault, unread write and cell. The model never works anything out from a generation or a call's
+// number: a view is a list of cells, and a reset visits every view and cell that it affects.
 import random
-import scratch_buffer { Fault, Held, View, Watched }
+import scratch_buffer { Access, Action, Call, CellRecord, Fate, Fault, Held, Origin, Problem }
+import scratch_buffer { Region, Stamp, UnreadWrite, View, Watched }
 
 const buffer_size = 8
 
@@ -10,6 +12,7 @@ type Pick = Int where 0 <= it <= 3
 type Small = Int where -1 <= it <= 5
 
 type Step =
+  | name
   | carve(Small, Small)
   | cut(Pick, Small, Small, Small)
   | reset(Pick)
@@ -20,31 +23,100 @@ type Step =
   | store(Pick, Small, Pick)
   | use(Pick)
 
-// Garbage has the cell that it came from, and whether that had ever been written.
-type Meaning = good(Int) | garbage(Int, Bool)
-type Outcome = done | value(Int) | meaningless(Int, Bool) | old_view | stray
+// Garbage has the read that found it, what that cell had been left with, and every store since.
+type Meaning = good(Int) | garbage(Access, Access?, List<Access>)
+type Outcome = done | value(Int) | refused(Fault)
 
-data ModelView { real: View, region: Int, cells: List<Int>, is_alive: Bool = true }
+data ModelRegion { current: Region, released: Stamp? = none }
 
+// `first` and `stride` are only for saying where a stray index leads.
+data ModelView {
+  real: View,
+  region: Int,
+  cells: List<Int>,
+  first: Int,
+  stride: Int,
+  is_alive: Bool = true,
+}
+
+// `meaning` is none until it's written in this generation. `write` is a position in `writes`.
 data ModelCell {
   owner: Int? = none,
-  meaning: Meaning,
-  was_written: Bool = false,
+  meaning: Meaning? = none,
+  last_write: Access? = none,
   write: Int? = none,
 }
 
-data ModelWrite { cell: Int, was_read: Bool = false, fate: Text = "pending" }
+data ModelWrite { write: Access, was_read: Bool = false, fate: Fate = :pending }
 
 data Model {
   cells: List<ModelCell>,
+  now: Stamp,
+  regions: List<ModelRegion> = [],
   views: List<ModelView> = [],
   held: List<(Held<Int>, Meaning)> = [],
   writes: List<ModelWrite> = [],
-  fault_count: Int = 0,
+  faults: List<Fault> = [],
 }
 
 fn Model.cells_of(self, region: Int) -> List<Int> {
   List.filled_by(buffer_size, cell => Int(cell)).filter(cell => @cells[cell].owner == region)
+}
+
+fn Model.add_whole_view(edit self, real: View, region: Int) {
+  first = @regions[region].current.start
+  @views.push(ModelView { real, region, cells: @cells_of(region), first, stride: 1 })
+}
+
+fn Model.inspect(self, cell: Int) -> CellRecord? {
+  state = try @cells.get(cell)
+  CellRecord {
+    cell,
+    owner: state.owner.map(region => @regions[region].current),
+    last_write: state.last_write,
+  }
+}
+
+fn Model.refuse(edit self, problem: Problem, call: Call, view: ModelView?, cell: Int?) -> Fault {
+  fault = Fault {
+    problem,
+    call,
+    stamp: @now,
+    region: view.map(known => @regions[known.region].current),
+    cell: if cell is some(position) { @inspect(position) } else { none },
+  }
+
+  @faults.push(fault)
+  fault
+}
+
+// Counts a call through a view, and refuses it if the view has ended.
+fn Model.enter(edit self, call: Call, view: ModelView, cell: Int?) fails Fault {
+  @now.number += 1
+  if view.is_alive { return }
+  problem: Problem = match @regions[view.region].released {
+    some(stamp) => :released(stamp)
+    none => :stale_view
+  }
+
+  fail @refuse(problem, call, view, cell)
+}
+
+// Returns the position of the new region.
+fn Model.carve(edit self, name: Text, start: Int, size: Int) -> Int fails Fault {
+  @now.number += 1
+  call = Call.carve(name, start, size)
+  if start < 0 or size < 0 or start + size > buffer_size {
+    fail @refuse(:outside_buffer, call, none, none)
+  }
+
+  for cell in start..start + size {
+    if @cells[cell].owner is not none { fail @refuse(:neighbor, call, none, cell) }
+  }
+
+  for cell in start..start + size { @cells[cell].owner = @regions.size }
+  @regions.push(ModelRegion { current: Region { name, generation: 1, start, size, since: @now } })
+  @regions.size - 1
 }
 
 fn Model.end(edit self, region: Int) {
@@ -54,50 +126,104 @@ fn Model.end(edit self, region: Int) {
 
   for cell in @cells_of(region) {
     edit state = @cells[cell]
-    if state.write is some(write) { @writes[write].fate = "discarded" }
+    if state.write is some(write) { @writes[write].fate = :discarded }
     state.write = none
-    state.meaning = :garbage(cell, state.was_written)
+    state.meaning = none
   }
 }
 
-fn Model.fetch(edit self, cell: Int) -> Meaning {
-  if @cells[cell].write is some(write) { @writes[write].was_read = true }
-  @cells[cell].meaning
+fn Model.reset(edit self, view: ModelView) fails Fault {
+  @enter(:reset(view.real), view, none)
+  @end(view.region)
+  @regions[view.region].current.generation += 1
+  @regions[view.region].current.since = @now
 }
 
-fn Model.put(edit self, cell: Int, meaning: Meaning) {
-  edit state = @cells[cell]
-  if state.write is some(write) { @writes[write].fate = "overwritten" }
-  state.meaning = meaning
-  state.was_written = true
-  state.write = none
-  if meaning is :good(_) {
-    state.write = @writes.size
-    @writes.push(ModelWrite { cell })
+fn Model.release(edit self, view: ModelView) fails Fault {
+  @enter(:release(view.real), view, none)
+  @end(view.region)
+  @regions[view.region].released = @now
+  for cell in @cells_of(view.region) { @cells[cell].owner = none }
+}
+
+fn Model.access(edit self, action: Action, view: ModelView, index: Int) -> Access fails Fault {
+  call = Call.access(action, view.real, index)
+  target = view.first + view.stride * index
+  @enter(call, view, target)
+  if view.cells.get(index) is some(cell) {
+    return Access { action, cell, region: Frozen.of(@regions[view.region].current), stamp: @now }
   }
+
+  problem: Problem = match @cells.get(target) {
+    none => :outside_buffer
+    some(state) if state.owner is none => :unowned
+    some(state) if state.owner == view.region => :outside_view
+    else => :neighbor
+  }
+
+  fail @refuse(problem, call, view, target)
 }
 
-fn refusal(view: ModelView, index: Int) -> Outcome? {
-  if not view.is_alive { :old_view } else if view.cells.get(index) is none { :stray } else { none }
+fn Model.fetch(edit self, action: Action, view: ModelView, index: Int) -> Meaning fails Fault {
+  access = @access(action, view, index)
+  state = @cells[access.cell]
+  if state.write is some(write) { @writes[write].was_read = true }
+  state.meaning else :garbage(access, state.last_write, [])
 }
 
-fn used(meaning: Meaning) -> Outcome {
+fn Model.put(edit self, action: Action, view: ModelView, index: Int, meaning: Meaning) fails Fault {
+  write = @access(action, view, index)
+  edit state = @cells[write.cell]
+  if state.write is some(earlier) { @writes[earlier].fate = :overwritten(@now) }
+  state.last_write = write
   match meaning {
-    :good(value) => :value(value)
-    :garbage(cell, was_written) => :meaningless(cell, was_written)
+    :good(_) => {
+      state.meaning = meaning
+      state.write = @writes.size
+      @writes.push(ModelWrite { write })
+    }
+    :garbage(first_read, stale_write, copies) => {
+      state.meaning = :garbage(first_read, stale_write, copies + [write].list())
+      state.write = none
+    }
   }
+}
+
+fn Model.value_of(edit self, meaning: Meaning, call: Call, view: ModelView?, cell: Int?) -> Int
+    fails Fault {
+  match meaning {
+    :good(value) => value
+    :garbage(first_read, stale_write, copies) => {
+      origin = Origin {
+        first_read,
+        stale_write,
+        copy_count: copies.size,
+        latest_copies: copies.last_items(8),
+      }
+
+      problem: Problem = if stale_write is none { :unwritten(origin) } else { :stale_value(origin) }
+      fail @refuse(problem, call, view, cell)
+    }
+  }
+}
+
+fn Model.get(edit self, view: ModelView, index: Int) -> Int fails Fault {
+  meaning = @fetch(:get, view, index)
+  @value_of(meaning, :access(:get, view.real, index), view, view.cells[index])
+}
+
+fn Model.use(edit self, meaning: Meaning) -> Int fails Fault {
+  @now.number += 1
+  @value_of(meaning, :use, none, none)
 }
 
 fn outcome_of(call: fn() -> Outcome fails Fault) -> Outcome {
-  call() catch fault {
-    match fault.problem {
-      :unwritten(origin) => :meaningless(origin.first_read.cell, false)
-      :stale_value(origin) => :meaningless(origin.first_read.cell, true)
-      :stale_view | :released(_) => :old_view
-      :neighbor | :outside_view | :unowned | :outside_buffer => :stray
-      :foreign_view => panic("there's only one buffer")
-    }
-  }
+  call() catch fault { :refused(fault) }
+}
+
+fn ending_of(call: fn() fails Fault) -> Outcome {
+  call() catch fault { return :refused(fault) }
+  :done
 }
 
 fn picked<T: Copy + Owned>(items: [T], pick: Pick) -> T? {
@@ -113,101 +239,64 @@ fn take_step(
   number: Int,
 ) -> (Outcome, Outcome)? {
   match step {
+    :name => {
+      scratch.step("step {number}")
+      model.now.step = Frozen.of("step {number}")
+      none
+    }
     :carve(start, size) => {
-      cells = List.filled_by(max(size, 0), i => start + i)
-      is_free = start >= 0
-        and size >= 0
-        and cells.all(cell => model.cells.get(cell) is some(state) and state.owner is none)
-      actual = outcome_of(() => {
-        model.views.push(ModelView {
-          real: scratch.carve("region", start, size),
-          region: number,
-          cells,
-        })
-
-        for cell in cells { model.cells[cell].owner = number }
-        :done
-      })
-
-      (actual, if is_free { :done } else { :stray })
+      name = "region {number}"
+      var region = 0
+      expected = ending_of(() => { region = model.carve(name, start, size) })
+      (ending_of(() => model.add_whole_view(scratch.carve(name, start, size), region)), expected)
     }
     :cut(pick, first, stride, count) => {
       view = try picked(model.views, pick)
       real = view.real.strided(first, stride, count) catch _ { return none }
-      cells = List.filled_by(count, i => view.cells[first + i * stride])
-      model.views.push(ModelView { ..view, real, cells })
+      model.views.push(ModelView {
+        ..view,
+        real,
+        cells: List.filled_by(count, i => view.cells[first + i * stride]),
+        first: view.first + view.stride * first,
+        stride: view.stride * stride,
+      })
+
       none
     }
     :reset(pick) => {
       view = try picked(model.views, pick)
-      actual = outcome_of(() => {
-        real = scratch.reset(view.real)
-        model.end(view.region)
-        model.views.push(ModelView {
-          real,
-          region: view.region,
-          cells: model.cells_of(view.region),
-        })
-
-        :done
-      })
-
-      (actual, if view.is_alive { :done } else { :old_view })
+      expected = ending_of(() => model.reset(view))
+      (ending_of(() => model.add_whole_view(scratch.reset(view.real), view.region)), expected)
     }
     :release(pick) => {
       view = try picked(model.views, pick)
-      actual = outcome_of(() => {
-        scratch.release(view.real)
-        :done
-      })
-
-      if not view.is_alive { return (actual, :old_view) }
-      model.end(view.region)
-      for cell in model.cells_of(view.region) { model.cells[cell].owner = none }
-      (actual, :done)
+      (ending_of(() => scratch.release(view.real)), ending_of(() => model.release(view)))
     }
     :get(pick, index) => {
       view = try picked(model.views, pick)
       actual = outcome_of(() => :value(scratch.get(view.real, index)))
-      (actual, refusal(view, index) else used(model.fetch(view.cells[index])))
+      (actual, outcome_of(() => :value(model.get(view, index))))
     }
     :set(pick, index) => {
       view = try picked(model.views, pick)
-      actual = outcome_of(() => {
-        scratch.set(view.real, index, number)
-        :done
-      })
-
-      if refusal(view, index) is some(refused) { return (actual, refused) }
-      model.put(view.cells[index], :good(number))
-      (actual, :done)
+      actual = ending_of(() => scratch.set(view.real, index, number))
+      (actual, ending_of(() => model.put(:set, view, index, :good(number))))
     }
     :load(pick, index) => {
       view = try picked(model.views, pick)
-      actual = outcome_of(() => {
-        held = scratch.load(view.real, index)
-        meaning = model.fetch(view.cells[index])
-        model.held.push((held, meaning))
-        :done
-      })
-
-      (actual, refusal(view, index) else :done)
+      var meaning = Meaning.good(-1)
+      expected = ending_of(() => { meaning = model.fetch(:load, view, index) })
+      (ending_of(() => model.held.push((scratch.load(view.real, index), meaning))), expected)
     }
     :store(pick, index, held_pick) => {
       view = try picked(model.views, pick)
       (held, meaning) = try picked(model.held, held_pick)
-      actual = outcome_of(() => {
-        scratch.store(view.real, index, held)
-        :done
-      })
-
-      if refusal(view, index) is some(refused) { return (actual, refused) }
-      model.put(view.cells[index], meaning)
-      (actual, :done)
+      actual = ending_of(() => scratch.store(view.real, index, held))
+      (actual, ending_of(() => model.put(:store, view, index, meaning)))
     }
     :use(pick) => {
       (held, meaning) = try picked(model.held, pick)
-      (outcome_of(() => :value(scratch.use(held))), used(meaning))
+      (outcome_of(() => :value(scratch.use(held))), outcome_of(() => :value(model.use(meaning))))
     }
   }
 }
@@ -215,27 +304,20 @@ fn take_step(
 fn expect_agreement(steps: [Step]) {
   var scratch = Watched<Int>.new(buffer_size)
   var model = Model {
-    cells: List.filled_by(buffer_size, cell => ModelCell { meaning: :garbage(cell, false) }),
+    cells: List.filled(buffer_size, ModelCell {}),
+    now: Stamp { number: 0, step: Frozen.of(Text("start")) },
   }
 
   for number, step in steps {
     (actual, expected) = take_step(edit scratch, edit model, step, number) else continue
     expect actual == expected
-    if expected is not (:done | :value(_)) { model.fault_count += 1 }
+    for cell in 0..buffer_size { expect scratch.inspect(cell) == model.inspect(cell) }
   }
 
   report = scratch.report()
-  expect report.faults.size == model.fault_count
-  listed = report.unread.map(unread => ModelWrite {
-    cell: unread.write.cell,
-    fate: match unread.fate {
-      :overwritten(_) => "overwritten"
-      :discarded => "discarded"
-      :pending => "pending"
-    },
-  })
-
-  expect listed == model.writes.filter(write => not write.was_read)
+  expect report.faults == model.faults
+  unread = model.writes.filter(write => not write.was_read)
+  expect report.unread == unread.map(each => UnreadWrite { write: each.write, fate: each.fate })
 }
 
 test "the buffer agrees with the model" (steps: List<Step>) {
@@ -248,7 +330,7 @@ test "the buffer agrees with the model over a long run" (seed: u64) {
   expect_agreement(List.filled_by(400, _ => {
     pick = min(rng.below(4), rng.below(4))
     index = if rng.below(8) == 0 { rng.below(7) - 1 } else { rng.below(2) }
-    match rng.below(24) {
+    match rng.below(25) {
       0..=2 => Step.carve(rng.below(6), 1 + rng.below(4))
       3 => :cut(pick, rng.below(4), rng.below(4) - 1, 2)
       4 => :reset(pick)
@@ -257,7 +339,20 @@ test "the buffer agrees with the model over a long run" (seed: u64) {
       11..=14 => :set(pick, index)
       15..=18 => :load(pick, index)
       19..=22 => :store(pick, index, rng.below(4))
-      else => :use(pick)
+      23 => :use(pick)
+      else => :name
     }
   }))
+}
+
+// Random runs seldom copy one value more than a few times.
+test "the buffer agrees with the model at each link of a long chain of copies" {
+  var steps: List<Step> = [:carve(0, 4)]
+  if each(false, true) { steps.extend([:set(0, 0), :reset(0)]) }
+  for link in 0..100 {
+    to = (link + 1) % 4
+    steps.extend([:name, :load(0, link % 4), :use(0), :store(0, to, 0), :get(0, to)])
+  }
+
+  expect_agreement(steps)
 }
