@@ -31,6 +31,8 @@
 - A refused read doesn't count as a read.
 - A call on a whole view stops at its first fault, and keeps the writes that it had made. With
   nothing to read or write, it checks nothing.
+- `copy_all` loads and stores a cell at a time. But if the spans of its views meet, from the lowest
+  cell of each to the highest, it loads every cell before it stores any.
 - A slice that doesn't fit fails at once with `BadView`. That isn't a fault in the report, since no
   buffer is involved.
 - An `Unwatched` checks only that it stays inside its array, and panics if it doesn't.

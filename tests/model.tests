@@ -3,18 +3,19 @@
 // number: a view is a list of cells, and a reset visits every view and cell that it affects.
 import random
 import scratch_buffer { Access, Action, Call, CellRecord, Fate, Fault, Held, Origin, Problem }
-import scratch_buffer { Region, Stamp, UnreadWrite, View, Watched }
+import scratch_buffer { Region, Scratch, Stamp, UnreadWrite, View, Watched }
 
 const buffer_size = 8
 
 // A Pick chooses among the latest views or held values, counting back.
 type Pick = Int where 0 <= it <= 3
 type Small = Int where -1 <= it <= 5
+type Stride = Int where -2 <= it <= 5
 
 type Step =
   | name
   | carve(Small, Small)
-  | cut(Pick, Small, Small, Small)
+  | cut(Pick, Small, Stride, Small)
   | reset(Pick)
   | release(Pick)
   | get(Pick, Small)
@@ -22,10 +23,14 @@ type Step =
   | load(Pick, Small)
   | store(Pick, Small, Pick)
   | use(Pick)
+  | fill(Pick)
+  | set_all(Pick, Small)
+  | get_all(Pick)
+  | copy_all(Pick, Pick)
 
 // Garbage has the read that found it, what that cell had been left with, and every store since.
 type Meaning = good(Int) | garbage(Access, Access?, List<Access>)
-type Outcome = done | value(Int) | refused(Fault)
+type Outcome = done | value(Int) | values(List<Int>) | refused(Fault)
 
 data ModelRegion { current: Region, released: Stamp? = none }
 
@@ -217,6 +222,21 @@ fn Model.use(edit self, meaning: Meaning) -> Int fails Fault {
   @value_of(meaning, :use, none, none)
 }
 
+fn Model.set_all(edit self, view: ModelView, values: [Int]) fails Fault {
+  for index, value in values { @put(:set, view, index, :good(value)) }
+}
+
+fn Model.copy_all(edit self, from: ModelView, to: ModelView) fails Fault {
+  do_spans_meet = from.cells.any(a => to.cells.any(b => a <= b))
+    and from.cells.any(a => to.cells.any(b => a >= b))
+  if do_spans_meet {
+    meanings = List.filled_by(from.cells.size, index => @fetch(:load, from, index))
+    for index, meaning in meanings { @put(:store, to, index, meaning) }
+  } else {
+    for index in 0..from.cells.size { @put(:store, to, index, @fetch(:load, from, index)) }
+  }
+}
+
 fn outcome_of(call: fn() -> Outcome fails Fault) -> Outcome {
   call() catch fault { :refused(fault) }
 }
@@ -298,6 +318,28 @@ fn take_step(
       (held, meaning) = try picked(model.held, pick)
       (outcome_of(() => :value(scratch.use(held))), outcome_of(() => :value(model.use(meaning))))
     }
+    :fill(pick) => {
+      view = try picked(model.views, pick)
+      actual = ending_of(() => scratch.fill(view.real, number))
+      (actual, ending_of(() => model.set_all(view, view.cells.map(_ => number))))
+    }
+    :set_all(pick, count) => {
+      view = try picked(model.views, pick)
+      values = List.filled_by(max(count, 0), index => 1000 * (index + 1) + number)
+      actual = ending_of(() => scratch.set_all(view.real, values))
+      (actual, ending_of(() => model.set_all(view, values)))
+    }
+    :get_all(pick) => {
+      view = try picked(model.views, pick)
+      actual = outcome_of(() => :values(scratch.get_all(view.real)))
+      (actual, outcome_of(() => :values(List.filled_by(view.cells.size, i => model.get(view, i)))))
+    }
+    :copy_all(from_pick, to_pick) => {
+      from = try picked(model.views, from_pick)
+      to = try picked(model.views, to_pick)
+      actual = ending_of(() => scratch.copy_all(from.real, to.real))
+      (actual, ending_of(() => model.copy_all(from, to)))
+    }
   }
 }
 
@@ -330,7 +372,7 @@ test "the buffer agrees with the model over a long run" (seed: u64) {
   expect_agreement(List.filled_by(400, _ => {
     pick = min(rng.below(4), rng.below(4))
     index = if rng.below(8) == 0 { rng.below(7) - 1 } else { rng.below(2) }
-    match rng.below(25) {
+    match rng.below(30) {
       0..=2 => Step.carve(rng.below(6), 1 + rng.below(4))
       3 => :cut(pick, rng.below(4), rng.below(4) - 1, 2)
       4 => :reset(pick)
@@ -340,6 +382,10 @@ test "the buffer agrees with the model over a long run" (seed: u64) {
       15..=18 => :load(pick, index)
       19..=22 => :store(pick, index, rng.below(4))
       23 => :use(pick)
+      24 => :fill(pick)
+      25 => :set_all(pick, rng.below(4))
+      26 => :get_all(pick)
+      27 | 28 => :copy_all(pick, rng.below(4))
       else => :name
     }
   }))
@@ -355,4 +401,29 @@ test "the buffer agrees with the model at each link of a long chain of copies" {
   }
 
   expect_agreement(steps)
+}
+
+// Every view of a region of four cells, with a stride from -2 to 2.
+fn cuts(pick: Pick) -> List<Step> {
+  var steps: List<Step> = [:cut(pick, 0, 1, 0), :cut(pick, 4, 1, 0)]
+  for first in 0..4 {
+    for stride in -2..=2 {
+      for count in 1..=4 {
+        if 0 <= first + stride * (count - 1) < 4 { steps.push(:cut(pick, first, stride, count)) }
+      }
+    }
+  }
+
+  steps
+}
+
+test "the buffer agrees with the model on a copy between any two views of a partly written region" {
+  // Cells 2 to 5 are stale, good, unwritten and good. A neighbor is below, and free cells above.
+  setup: List<Step> = [:carve(0, 2), :carve(2, 4), :set(0, 0), :reset(0), :set(0, 1), :set(0, 3)]
+  for from in cuts(0) {
+    for to in cuts(1) {
+      copying: List<Step> = [from, to, :copy_all(1, 0)]
+      expect_agreement(setup + copying + List.filled_by(4, index => Step.get(2, index)))
+    }
+  }
 }
