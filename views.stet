@@ -27,11 +27,20 @@ internal fn whole(lease: Lease) -> View {
 }
 
 // Returns a view of `count` cells in a row, beginning at index `first` of this one.
-pub fn View.slice(self, first: Int, count: Int) -> View fails BadView { @strided(first, 1, count) }
+pub fn View.slice(self, first: Int, count: Int) -> View fails BadView {
+  claim succeeds == (first >= 0 and count >= 0 and first + count <= @size)
+  claim if succeeds { result.lease == @lease and result.size == count }
+  claim if succeeds {
+    every index in 0..count { result.position(index) == @position(first + index) }
+  }
+
+  @strided(first, 1, count)
+}
 
 // Returns a view of this one's indexes `first`, `first + stride` and so on, `count` in all. A
 // negative stride runs backward, and a stride of 0 repeats one cell.
 pub fn View.strided(self, first: Int, stride: Int, count: Int) -> View fails BadView {
+  claim succeeds == @has_room_for(first, stride, count)
   claim if succeeds { result.lease == @lease and result.size == count }
   claim if succeeds {
     every index in 0..count {
@@ -46,13 +55,17 @@ pub fn View.strided(self, first: Int, stride: Int, count: Int) -> View fails Bad
   fits = if size == 0 { 0 <= first <= @size } else { @has(first) and 0 <= last < i128(@size) }
   if not fits { fail refusal }
 
+  // The stride can be too large for an Int only in a view of at most one cell, and the start only
+  // in an empty one. There they lead to none of the view's cells, so the nearest Int will do.
   View {
     lease: @lease,
-    start: @cell(first) else fail refusal,
-    stride: @stride.checked_mul(stride) else fail refusal,
+    start: nearest_int(i128(@start) + i128(@stride) * i128(first)),
+    stride: nearest_int(i128(@stride) * i128(stride)),
     size,
   }
 }
+
+fn nearest_int(n: i128) -> Int { Int(n.clamp(i128(Int.min_value()), i128(Int.max_value()))) }
 
 // Returns the generation that the view's region was in when the view was made.
 pub fn View.generation(self) -> Int { @lease.generation }
@@ -68,6 +81,10 @@ pub fn View.cell(self, index: Int) -> Int? { Int.of(i128(@start) + i128(@stride)
 
 // If this is false, the views have no cell in common.
 internal fn View.may_overlap(self, other: View) -> Bool {
+  claim result or every index in 0..@size {
+    every other_index in 0..other.size { @position(index) != other.position(other_index) }
+  }
+
   if @size == 0 or other.size == 0 { return false }
   (low, high) = @ends()
   (other_low, other_high) = other.ends()
@@ -82,6 +99,12 @@ fn View.ends(self) -> (Int, Int) {
 
 // What `cell` means, in arithmetic that can't overflow.
 pub spec fn View.position(self, index: Int) -> Int { @start + @stride * index }
+
+// Whether these indexes are all in the view. An empty view may also start just past its end.
+pub spec fn View.has_room_for(self, first: Int, stride: Int, count: Int) -> Bool {
+  if count == 0 { return 0 <= first <= @size }
+  0 < count <= 1 << 56 and every index in 0..count { 0 <= first + stride * index < @size }
+}
 
 // Whether a cell is in the whole region that the view was cut from.
 pub spec fn View.region_has(self, cell: Int) -> Bool { @lease.covers(cell) }

@@ -60,10 +60,18 @@ test "a refusal says what was asked for" {
   expect said == "can't take 4 cells from index 2 with stride 3 out of a view of 10 cells"
 }
 
+test "a view can be halved any number of times" {
+  var view = ten_cells_from_100()
+  for _ in 0..100 { view = view.strided(0, 2, view.size.ceil_div(2)) }
+  expect cells_of(view) == [100]
+}
+
 // Any stride fits a view of one cell, so this is the only way for a view's own numbers to overflow.
-test "a view whose start or stride is too large for an Int is refused" {
-  single = ten_cells_from_100().strided(0, Int.max_value(), 1)
+test "a view that fits is given, even if its start or stride is too large for an Int" {
+  single = ten_cells_from_100().strided(0, each(Int.max_value(), Int.min_value()), 1)
   expect cells_of(single) == [100]
-  expect single.strided(0, 2, 1) fails BadView { .. }
-  expect single.slice(1, 0) fails BadView { .. }
+  expect cells_of(single.strided(0, each(2, -2), 1)) == [100]
+  expect cells_of(single.slice(1, 0)) == []
+  expect single.strided(0, 2, 2) fails BadView { .. }
+  expect single.slice(2, 0) fails BadView { .. }
 }
