@@ -18,7 +18,7 @@ pub type Command =
   | use(Size)
 
 // What the same call returned on a watched buffer and on a plain array.
-data Twins<W, P> { watched: W, plain: P }
+pub data Twins<W, P> { watched: W, plain: P }
 
 // Runs the commands on a watched buffer, and those that it allows on a plain array too. Every value
 // that's read is the same in both, whatever the array held at first.
@@ -86,6 +86,29 @@ pub fn reads_match_a_plain_array(size: Size, filler: Int, commands: [Command]) -
   }
 
   true
+}
+
+// That law is about calls that return. These two say that the plain array doesn't panic at a carve
+// or an access that a watched buffer allows.
+pub fn carve_plainly(edit plain: Unwatched<Int>, watched: Watched<Int>, start: Int, size: Int) {
+  proved require plain.cells.size == watched.size() and watched.has_room(start, size)
+  claim never panics
+
+  _ = plain.carve("region", start, size)
+}
+
+pub fn access_plainly(
+  edit plain: Unwatched<Int>,
+  watched: Watched<Int>,
+  view: Twins<View, View>,
+  index: Int,
+) {
+  proved require plain.cells.size == watched.size() and view.watched.has_same_cells(view.plain)
+  proved require watched.reaches(view.watched, index)
+  claim never panics
+
+  plain.set(view.plain, index, plain.get(view.plain, index))
+  plain.store(view.plain, index, plain.use(plain.load(view.plain, index)))
 }
 
 // A cell of a view.

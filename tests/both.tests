@@ -1,4 +1,6 @@
 import scratch_buffer { Scratch, Unwatched, Watched }
+import sim
+import tasks
 
 // Transposes a square in place, and reads a few of its cells. It makes each of the trait's calls.
 fn transpose<S: Scratch<Int>>(edit scratch: S) -> List<Int> {
@@ -24,4 +26,36 @@ test "the same code gives the same values on both buffers" {
   expect transpose(edit plain) == [3, 6, 8]
   expect plain.cells == [-1, 0, 3, 6, 1, 4, 7, 2, 5, 8]
   watched.check()
+}
+
+fn generations<S: Scratch<Int>>(edit scratch: S) -> List<Int> {
+  first = scratch.carve("empty", scratch.size(), 0)
+  second = scratch.reset(first)
+  [first.generation(), second.generation(), scratch.reset(second).generation()]
+}
+
+test "a view has the same generation on both buffers" {
+  var watched = Watched<Int>.new(4), plain = Unwatched<Int>.new(4, 0)
+  expect generations(edit watched) == [1, 2, 3]
+  expect generations(edit plain) == [1, 2, 3]
+}
+
+test "a plain array panics at a region that doesn't fit" {
+  sim.allow_panics(1)
+  (start, size) = each((-1, 2), (0, -1), (3, 2), (5, 0), (1, Int.max_value()))
+  expect tasks.isolated(() => {
+    var plain = Unwatched<Int>.new(4, 0)
+    _ = plain.carve("bad", start, size)
+  }) fails tasks.StopReport { .. }
+}
+
+test "a plain array panics at an access that leaves it" {
+  sim.allow_panics(1)
+  index = each(-2, 3, Int.max_value())
+  is_write = each(false, true)
+  expect tasks.isolated(() => {
+    var plain = Unwatched<Int>.new(4, 0)
+    pair = plain.carve("pair", 1, 2)
+    if is_write { plain.set(pair, index, 7) } else { _ = plain.get(pair, index) }
+  }) fails tasks.StopReport { .. }
 }
