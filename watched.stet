@@ -70,6 +70,18 @@ pub unique type Watched<T: Copy + Owned> {
       and identical(@faults[..old @faults.size], old @faults)
   }
 
+  // The fault that's added is the one that the call fails with, and it names that call.
+  claim every pub method except [step] {
+    if fails Fault(fault) {
+      identical(@faults.last(), fault) and identical(fault.stamp, @now)
+    }
+  }
+
+  // Each call gets the next number, and belongs to the step that was last named.
+  claim every pub method except [step] {
+    @now.number == old @now.number + 1 and identical(@now.step, old @now.step)
+  }
+
   claim every pub method { @entries.size == old @entries.size }
 
   // Only a write, a reset or a release changes what a cell means, and not if it's refused.
@@ -78,10 +90,17 @@ pub unique type Watched<T: Copy + Owned> {
   }
   claim every pub method except [set, store, reset, release] { @keeps_cells(old self, 0, 0) }
 
+  // A cell's last writer outlasts a reset, a release and a new owner.
+  claim every pub method except [set, store] { @keeps_last_writes(old self, none) }
+  claim every pub method {
+    if fails { @keeps_last_writes(old self, none) }
+  }
+
 // Makes a buffer whose cells are all unwritten, and in no region.
 pub fn Watched.new(size: Size) -> Watched<T> {
   claim result.size() == size and result.has_room(0, size) and result.faults.is_empty()
   claim every cell in 0..size { result.meaning(cell) is :garbage(source) and source == cell }
+  claim every cell in 0..size { result.last_write(cell) is none }
 
   Watched {
     entries: List.filled(size, none),
@@ -98,7 +117,11 @@ pub Watched<T> is Scratch<T> {
 
   // Names the work that the next calls are doing, so that a report can say who read or wrote a
   // cell.
-  fn step(edit self, name: Str) { @now.step = Frozen.of(Text(name)) }
+  fn step(edit self, name: Str) {
+    claim @now.step.value == name and @now.number == old @now.number
+
+    @now.step = Frozen.of(Text(name))
+  }
 
   // Makes a region of `size` cells that no other region has, and returns a view of all of it.
   fn carve(edit self, name: Str, start: Int, size: Int) -> View fails Fault {
@@ -182,6 +205,8 @@ pub Watched<T> is Scratch<T> {
       @writes_only(view.position(index), :value(old value), old self)
     }
 
+    claim if succeeds { @records_write(:set, view, index, old self) }
+
     // The harm: whatever the index, it never damages a cell of another region.
     claim @keeps_cells(old self, view.lease.start, view.lease.size)
 
@@ -207,6 +232,7 @@ pub Watched<T> is Scratch<T> {
       @writes_only(view.position(index), (old held).meaning(), old self)
     }
 
+    claim if succeeds { @records_write(:store, view, index, old self) }
     claim @keeps_cells(old self, view.lease.start, view.lease.size)
 
     write = @begin(:store, view, index)
@@ -235,6 +261,9 @@ pub Watched<T> is Scratch<T> {
 
 // Says who owns a position in the whole buffer, and who wrote it last. It doesn't count as a read.
 pub fn Watched.inspect(self, cell: Int) -> CellRecord? {
+  claim (result is not none) == (0 <= cell < @size())
+  claim if result is some(record) { identical(record.last_write, @last_write(cell)) }
+
   if not 0 <= cell < @size() { return none }
   CellRecord {
     cell,
@@ -429,6 +458,45 @@ pub spec fn Watched.keeps_views(self, before: Watched<T>) -> Bool {
 
 pub spec fn Watched.reaches(self, view: View, index: Int) -> Bool {
   @is_live(view) and 0 <= index < view.size
+}
+
+// Whether the access describes the latest call, which was this action at this index of a live view.
+pub spec fn Watched.just_made(
+  self,
+  access: Access,
+  action: Action,
+  view: View,
+  index: Int,
+) -> Bool {
+  slot = @slots.get(view.lease.region_id) else return false
+  access.action == action
+    and access.cell == view.position(index)
+    and identical(access.region, slot.region)
+    and identical(access.stamp, @now)
+}
+
+pub spec fn Watched.last_write(self, cell: Int) -> Access? {
+  if 0 <= cell < @entries.size { @entries[cell]?.write } else { none }
+}
+
+// Every cell has the last write that it had before, apart from any that was `written`.
+pub spec fn Watched.keeps_last_writes(self, before: Watched<T>, written: Int?) -> Bool {
+  every cell in 0..@entries.size {
+    written == cell or identical(@last_write(cell), before.last_write(cell))
+  }
+}
+
+// The latest call is the last write of the cell at this index, and of no other.
+pub spec fn Watched.records_write(
+  self,
+  action: Action,
+  view: View,
+  index: Int,
+  before: Watched<T>,
+) -> Bool {
+  @last_write(view.position(index)) is some(write)
+    and @just_made(write, action, view, index)
+    and @keeps_last_writes(before, view.position(index))
 }
 
 // What a cell means to the code: a value, or garbage that began in the cell with this position.
