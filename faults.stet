@@ -35,6 +35,19 @@ internal fn Origin.after_copy(self, take write: Access) -> Origin {
   Origin { ..self, copy_count: @copy_count + 1, latest_copies }
 }
 
+// Whether both began at the same read, of a cell that had been left with the same thing.
+pub spec fn Origin.has_same_start(self, other: Origin) -> Bool {
+  identical(@first_read, other.first_read) and identical(@stale_write, other.stale_write)
+}
+
+// Whether this is the source, passed on by one more store.
+pub spec fn Origin.is_copy_of(self, source: Origin, write: Access) -> Bool {
+  earlier = source.latest_copies
+  @has_same_start(source)
+    and @copy_count == source.copy_count + 1
+    and identical(@latest_copies, earlier[max(0, earlier.size - 7)..] + [write])
+}
+
 // What's wrong with using the value.
 internal fn Origin.problem(self) -> Problem {
   if @stale_write is none { :unwritten(self) } else { :stale_value(self) }

@@ -1,5 +1,6 @@
 // Laws about whole runs of calls. This file is only here for its proofs, and users can't import it.
 
+import ./faults { Origin }
 import ./unwatched { Unwatched }
 import ./views { View }
 import ./watched { Held, Watched }
@@ -115,24 +116,46 @@ pub fn access_plainly(
 pub data Spot { view: View, index: Int }
 
 // Copies garbage from each spot to the next, and then uses the last copy. That's always a fault,
-// which names the cell where the garbage began.
-pub fn use_a_copy(edit scratch: Watched<Int>, first: Spot, route: [Spot], source: Int) {
+// which names the read where the garbage began, and counts every copy.
+pub fn use_a_copy(edit scratch: Watched<Int>, first: Spot, route: [Spot]) {
+  spec cell = first.view.position(first.index)
+
   proved require scratch.reaches(first.view, first.index)
   proved require every spot in route { scratch.reaches(spot.view, spot.index) }
-  proved require scratch.meaning(first.view.position(first.index)) is :garbage(cell)
-    and cell == source
-  claim fails and scratch.last_fault_blames(source)
+  proved require scratch.meaning(first.view.position(first.index)) is not :value(_)
+  claim fails
+    and scratch.blamed() is some(origin)
+    and began_in(origin, old scratch, cell, route.size)
   claim scratch.faults.size == old scratch.faults.size + 1
 
   var from = first
-  for to in route {
-    invariant scratch.meaning(from.view.position(from.index)) is :garbage(cell) and cell == source
+  for copies, to in route {
+    invariant if copies == 0 {
+      identical(scratch, old scratch) and identical(from, first)
+    } else {
+      scratch.meaning(from.view.position(from.index)) is :garbage(origin)
+        and began_in(origin, old scratch, cell, copies)
+    }
 
     scratch.store(to.view, to.index, scratch.load(from.view, from.index))
     from = to
   }
 
   _ = scratch.get(from.view, from.index)
+}
+
+// Whether the origin is that of what the buffer's next call reads in the cell, this many copies on.
+pub spec fn began_in(origin: Origin, scratch: Watched<Int>, cell: Int, copies: Int) -> Bool {
+  match scratch.meaning(cell) {
+    :value(_) => false
+    :blank => origin.first_read.cell == cell
+      and origin.first_read.stamp.number == scratch.latest_call().number + 1
+      and identical(origin.first_read.stamp.step, scratch.latest_call().step)
+      and identical(origin.stale_write, scratch.last_write(cell))
+      and origin.copy_count == copies
+    :garbage(source) =>
+      origin.has_same_start(source) and origin.copy_count == source.copy_count + copies
+  }
 }
 
 // Watched claims that a view that has ended stays that way, and each call claims that it refuses a

@@ -99,8 +99,9 @@ pub unique type Watched<T: Copy + Owned> {
 // Makes a buffer whose cells are all unwritten, and in no region.
 pub fn Watched.new(size: Size) -> Watched<T> {
   claim result.size() == size and result.has_room(0, size) and result.faults.is_empty()
-  claim every cell in 0..size { result.meaning(cell) is :garbage(source) and source == cell }
-  claim every cell in 0..size { result.last_write(cell) is none }
+  claim every cell in 0..size {
+    result.meaning(cell) is :blank and result.last_write(cell) is none
+  }
 
   Watched {
     entries: List.filled(size, none),
@@ -187,7 +188,8 @@ pub Watched<T> is Scratch<T> {
     claim if (old self).reaches(view, index) {
       match (old self).meaning(view.position(index)) {
         :value(value) => succeeds and identical(result, value)
-        :garbage(source) => fails and @last_fault_blames(source)
+        else =>
+          fails and @blamed() is some(origin) and @just_found(origin, :get, view, index, old self)
       }
     }
 
@@ -218,7 +220,10 @@ pub Watched<T> is Scratch<T> {
   fn load(edit self, view: View, index: Int) -> Held<T> fails Fault {
     claim succeeds == (old self).reaches(view, index)
     claim if succeeds {
-      identical(result.meaning(), (old self).meaning(view.position(index)))
+      match result.meaning() {
+        :garbage(origin) => @just_found(origin, :load, view, index, old self)
+        meaning => identical(meaning, (old self).meaning(view.position(index)))
+      }
     }
 
     access = @begin(:load, view, index)
@@ -228,8 +233,14 @@ pub Watched<T> is Scratch<T> {
   // Writes what `load` returned, in this buffer or another. A meaningless value stays meaningless.
   fn store(edit self, view: View, index: Int, take held: Held<T>) fails Fault {
     claim succeeds == (old self).reaches(view, index)
+    claim if succeeds { @keeps_cells(old self, view.position(index), 1) }
     claim if succeeds {
-      @writes_only(view.position(index), (old held).meaning(), old self)
+      match (old held).meaning() {
+        :garbage(source) => @meaning(view.position(index)) is :garbage(origin)
+          and @last_write(view.position(index)) is some(write)
+          and origin.is_copy_of(source, write)
+        meaning => identical(@meaning(view.position(index)), meaning)
+      }
     }
 
     claim if succeeds { @records_write(:store, view, index, old self) }
@@ -248,7 +259,8 @@ pub Watched<T> is Scratch<T> {
   fn use(edit self, take held: Held<T>) -> T fails Fault {
     claim match (old held).meaning() {
       :value(value) => succeeds and identical(result, value)
-      :garbage(source) => fails and @last_fault_blames(source)
+      :garbage(origin) => fails and identical(@blamed(), origin)
+      :blank => false
     }
 
     @now.number += 1
@@ -499,13 +511,16 @@ pub spec fn Watched.records_write(
     and @keeps_last_writes(before, view.position(index))
 }
 
-// What a cell means to the code: a value, or garbage that began in the cell with this position.
-pub spec type Meaning<T: Copy + Owned> = value(T) | garbage(Int)
+// What a cell or a held value means to the code.
+pub spec type Meaning<T: Copy + Owned> =
+  | value(T)
+  | blank  // Nothing has written the cell in this generation. A held value is never blank.
+  | garbage(Origin)  // It's a copy of a blank cell.
 
 spec fn Content.meaning(self) -> Meaning<T> {
   match self {
     :value(value) => :value(value)
-    :garbage(origin) => :garbage(origin.first_read.cell)
+    :garbage(origin) => :garbage(origin.value)
   }
 }
 
@@ -518,7 +533,7 @@ pub spec fn Watched.meaning(self, cell: Int) -> Meaning<T> {
       and entry.write.stamp.number > @slots[id].region.since.number {
     entry.content.meaning()
   } else {
-    :garbage(cell)
+    :blank
   }
 }
 
@@ -536,11 +551,37 @@ pub spec fn Watched.writes_only(self, cell: Int, meaning: Meaning<T>, before: Wa
 pub spec fn Watched.wipes_only_region_of(self, view: View, before: Watched<T>) -> Bool {
   Lease { start, size, .. } = view.lease
   @keeps_cells(before, start, size)
-    and every cell in start..start + size { @meaning(cell) is :garbage(source) and source == cell }
+    and every cell in start..start + size { @meaning(cell) is :blank }
 }
 
-// Whether the latest fault is for using garbage that began in this cell.
-pub spec fn Watched.last_fault_blames(self, source: Int) -> Bool {
-  fault = @faults.last() else return false
-  fault.problem is :unwritten(origin) | :stale_value(origin) and origin.first_read.cell == source
+// Whether this is the origin of what the latest call read. The read of a blank cell begins one.
+pub spec fn Watched.just_found(
+  self,
+  origin: Origin,
+  action: Action,
+  view: View,
+  index: Int,
+  before: Watched<T>,
+) -> Bool {
+  match before.meaning(view.position(index)) {
+    :value(_) => false
+    :blank => @just_made(origin.first_read, action, view, index)
+      and identical(origin.stale_write, before.last_write(view.position(index)))
+      and origin.copy_count == 0
+      and origin.latest_copies.is_empty()
+    :garbage(source) => identical(origin, source)
+  }
 }
+
+// The origin in the latest fault, if that's for using garbage and calls it by the right name.
+pub spec fn Watched.blamed(self) -> Origin? {
+  fault = @faults.last() else return none
+  match fault.problem {
+    :unwritten(origin) if origin.stale_write is none => origin
+    :stale_value(origin) if origin.stale_write is not none => origin
+    else => none
+  }
+}
+
+// The number and step of the latest call.
+pub spec fn Watched.latest_call(self) -> Stamp { @now }
