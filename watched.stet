@@ -55,6 +55,19 @@ pub unique type Watched<T: Copy + Owned> {
     if last is some(entry) { entry.write.stamp.number <= @now.number }
   }
 
+  // A write is in its own cell, or else it was replaced there by a later one, and only once.
+  claim every cell, last in @entries {
+    if last is some(entry) { entry.write.cell == cell }
+  }
+
+  claim every each in @replaced {
+    each.fate is not :pending
+      and @last_write(each.write.cell) is some(later)
+      and each.write.stamp.number < later.stamp.number
+  }
+
+  claim lists_each_once(@replaced)
+
   // A view that has ended stays that way, and only a reset or a release can end one.
   claim every pub method {
     every view: View {
@@ -96,12 +109,35 @@ pub unique type Watched<T: Copy + Owned> {
     if fails { @keeps_last_writes(old self, none) }
   }
 
+  // Only a read, a write, a reset or a release changes the unread writes, and not if it's refused.
+  claim every pub method except [get, load, set, store, reset, release] { @keeps_unread(old self) }
+  claim every pub method {
+    if fails { @keeps_unread(old self) }
+  }
+
+  // The harms: a wasted write drops out of the report, or one that was used comes back into it.
+  claim every pub method except [get, load] {
+    every write: Access, fate: Fate {
+      if (old self).is_unread(write, fate) { @is_listed(write) }
+    }
+  }
+
+  claim every pub method {
+    every write: Access, fate: Fate {
+      if @is_unread(write, fate) and write.stamp.number <= old @now.number {
+        (old self).is_unread(write, fate) or (old self).is_unread(write, :pending)
+      }
+    }
+  }
+
 // Makes a buffer whose cells are all unwritten, and in no region.
 pub fn Watched.new(size: Size) -> Watched<T> {
   claim result.size() == size and result.has_room(0, size) and result.faults.is_empty()
   claim every cell in 0..size {
     result.meaning(cell) is :blank and result.last_write(cell) is none
   }
+
+  claim every write: Access, fate: Fate { not result.is_unread(write, fate) }
 
   Watched {
     entries: List.filled(size, none),
@@ -157,6 +193,7 @@ pub Watched<T> is Scratch<T> {
     claim if succeeds { @is_live(result) and result.is_whole_region_of(view) }
     claim if succeeds { @ends_only_region_of(view, old self) } else { @keeps_views(old self) }
     claim if succeeds { @wipes_only_region_of(view, old self) }
+    claim if succeeds { @discards_unread_in_region_of(view, old self) }
 
     @now.number += 1
     if @view_problem(view) is some(problem) { fail @record(problem, :reset(view), view, none) }
@@ -173,6 +210,7 @@ pub Watched<T> is Scratch<T> {
     claim succeeds == (old self).is_live(view)
     claim if succeeds { @ends_only_region_of(view, old self) } else { @keeps_views(old self) }
     claim if succeeds { @wipes_only_region_of(view, old self) }
+    claim if succeeds { @discards_unread_in_region_of(view, old self) }
 
     @now.number += 1
     if @view_problem(view) is some(problem) { fail @record(problem, :release(view), view, none) }
@@ -193,6 +231,8 @@ pub Watched<T> is Scratch<T> {
       }
     }
 
+    claim if succeeds { @marks_read(view.position(index), old self) }
+
     access = @begin(:get, view, index)
     match @fetch(access) {
       :value(value) => value
@@ -208,6 +248,7 @@ pub Watched<T> is Scratch<T> {
     }
 
     claim if succeeds { @records_write(:set, view, index, old self) }
+    claim if succeeds { @marks_unread(view.position(index), old self) }
 
     // The harm: whatever the index, it never damages a cell of another region.
     claim @keeps_cells(old self, view.lease.start, view.lease.size)
@@ -225,6 +266,8 @@ pub Watched<T> is Scratch<T> {
         meaning => identical(meaning, (old self).meaning(view.position(index)))
       }
     }
+
+    claim if succeeds { @marks_read(view.position(index), old self) }
 
     access = @begin(:load, view, index)
     Held { content: @fetch(access) }
@@ -244,6 +287,7 @@ pub Watched<T> is Scratch<T> {
     }
 
     claim if succeeds { @records_write(:store, view, index, old self) }
+    claim if succeeds { @marks_unread(view.position(index), old self) }
     claim @keeps_cells(old self, view.lease.start, view.lease.size)
 
     write = @begin(:store, view, index)
@@ -287,9 +331,23 @@ pub fn Watched.inspect(self, cell: Int) -> CellRecord? {
 // Returns every fault so far, and every write that hasn't been read.
 pub fn Watched.report(self) -> Report {
   claim identical(result.faults, @faults)
+  claim every write: Access, fate: Fate {
+    lists(result.unread, write, fate) == @is_unread(write, fate)
+  }
+
+  claim lists_each_once(result.unread)
+  claim every i in 1..result.unread.size {
+    result.unread[i - 1].write.stamp.number <= result.unread[i].write.stamp.number
+  }
 
   var unread = copy @replaced
   for cell, last in @entries {
+    invariant lists_each_once(unread)
+    invariant every write: Access, fate: Fate {
+      lists(unread, write, fate)
+        == (lists(@replaced, write, fate) or write.cell < cell and @holds_unread(write, fate))
+    }
+
     if last is some(entry) and entry.is_unread() {
       is_current = @owners[cell] is some(region_id) and entry.is_from(@slots[region_id].region)
       unread.push(UnreadWrite {
@@ -307,6 +365,7 @@ pub fn Watched.report(self) -> Report {
 // this.
 pub fn Watched.check(self) fails Report {
   claim succeeds == @faults.is_empty()
+  claim if fails Report(report) { identical(report, @report()) }
 
   if not @faults.is_empty() { fail @report() }
 }
@@ -363,6 +422,7 @@ fn Watched.fetch(edit self, access: Access) -> Content<T> {
 
 fn Watched.put(edit self, take write: Access, take content: Content<T>) {
   proved require write.cell < @entries.size and write.stamp.number == @now.number
+  proved require if @last_write(write.cell) is some(last) { last.stamp.number < @now.number }
 
   cell = write.cell
   if @entries[cell] is some(entry) and entry.is_unread() {
@@ -585,3 +645,69 @@ pub spec fn Watched.blamed(self) -> Origin? {
 
 // The number and step of the latest call.
 pub spec fn Watched.latest_call(self) -> Stamp { @now }
+
+// Whether nothing has read this write, and this is what became of it.
+pub spec fn Watched.is_unread(self, write: Access, fate: Fate) -> Bool {
+  lists(@replaced, write, fate) or @holds_unread(write, fate)
+}
+
+// Whether it's unread, with any fate. The first case only saves the prover from guessing that one.
+pub spec fn Watched.is_listed(self, write: Access) -> Bool {
+  @is_unread(write, :discarded) or any fate: Fate { @is_unread(write, fate) }
+}
+
+spec fn Watched.holds_unread(self, write: Access, fate: Fate) -> Bool {
+  write.cell < @entries.size
+    and @entries[write.cell] is some(entry)
+    and identical(entry.write, write)
+    and entry.content is :value(_)
+    and not entry.was_read
+    and if @meaning(write.cell) is :blank { fate is :discarded } else { fate is :pending }
+}
+
+pub spec fn lists(unread: [UnreadWrite], write: Access, fate: Fate) -> Bool {
+  any each in unread { identical(each.write, write) and identical(each.fate, fate) }
+}
+
+pub spec fn lists_each_once(unread: [UnreadWrite]) -> Bool {
+  every i, first in unread {
+    every j, second in unread { i == j or not identical(first.write, second.write) }
+  }
+}
+
+pub spec fn Watched.keeps_unread(self, before: Watched<T>) -> Bool {
+  every write: Access, fate: Fate { @is_unread(write, fate) == before.is_unread(write, fate) }
+}
+
+// The cell's last write isn't unread any more, unless it's too late to read it. No other changes.
+pub spec fn Watched.marks_read(self, cell: Int, before: Watched<T>) -> Bool {
+  every write: Access, fate: Fate {
+    was_read = identical(before.last_write(cell), write) and before.meaning(cell) is not :blank
+    @is_unread(write, fate) == (before.is_unread(write, fate) and not was_read)
+  }
+}
+
+// The cell's new write is unread if it's of a value, and one that was pending there is overwritten.
+pub spec fn Watched.marks_unread(self, cell: Int, before: Watched<T>) -> Bool {
+  every write: Access, fate: Fate {
+    @is_unread(write, fate)
+      == if identical(@last_write(cell), write) {
+        fate is :pending and @meaning(cell) is :value(_)
+      } else if write.cell == cell and before.is_unread(write, :pending) {
+        fate is :overwritten(stamp) and identical(stamp, @now)
+      } else {
+        before.is_unread(write, fate)
+      }
+  }
+}
+
+pub spec fn Watched.discards_unread_in_region_of(self, view: View, before: Watched<T>) -> Bool {
+  every write: Access, fate: Fate {
+    @is_unread(write, fate)
+      == if view.region_has(write.cell) and before.is_unread(write, :pending) {
+        fate is :discarded
+      } else {
+        before.is_unread(write, fate)
+      }
+  }
+}
