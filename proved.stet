@@ -1,6 +1,7 @@
 // Laws about whole runs of calls. This file is only here for its proofs, and users can't import it.
 
 import ./faults { Origin }
+import ./scratch_buffer { Scratch }
 import ./unwatched { Unwatched }
 import ./views { View }
 import ./watched { Held, Watched }
@@ -164,4 +165,75 @@ pub proof fn an_ended_view_is_not_live(scratch: Watched<Int>, view: View) {
   require scratch.has_ended(view)
 
   claim not scratch.is_live(view)
+}
+
+// The calls on whole views are written once for any Scratch, so their claims on a Watched are here.
+
+pub fn fill_a_view(edit scratch: Watched<Int>, view: View, value: Int) {
+  claim succeeds == reaches_first(old scratch, view, view.size)
+  claim changes_only(scratch, view, old scratch)
+  claim scratch.faults.size == old scratch.faults.size + (if fails { 1 } else { 0 })
+  claim if succeeds {
+    every index in 0..view.size {
+      scratch.meaning(view.position(index)) is :value(found) and found == value
+    }
+  }
+
+  scratch.fill(view, value)
+}
+
+pub fn set_a_view(edit scratch: Watched<Int>, view: View, values: [Int]) {
+  claim succeeds == reaches_first(old scratch, view, values.size)
+  claim changes_only(scratch, view, old scratch)
+  claim scratch.faults.size == old scratch.faults.size + (if fails { 1 } else { 0 })
+
+  // With a stride of 0, each value replaces the one before.
+  claim if succeeds and view.position(0) != view.position(1) {
+    every index, value in values {
+      scratch.meaning(view.position(index)) is :value(found) and found == value
+    }
+  }
+
+  scratch.set_all(view, values)
+}
+
+pub fn get_a_view(edit scratch: Watched<Int>, view: View) -> List<Int> {
+  claim succeeds == every index in 0..view.size {
+    (old scratch).reaches(view, index) and (old scratch).meaning(view.position(index)) is :value(_)
+  }
+
+  claim if succeeds { result.size == view.size }
+  claim if succeeds {
+    every index, value in result {
+      (old scratch).meaning(view.position(index)) is :value(found) and found == value
+    }
+  }
+
+  claim scratch.keeps_cells(old scratch, 0, 0)
+  claim scratch.faults.size == old scratch.faults.size + (if fails { 1 } else { 0 })
+
+  scratch.get_all(view)
+}
+
+// Whether a copy is allowed doesn't depend on what its cells hold, or on whether its views overlap.
+pub fn copy_a_view(edit scratch: Watched<Int>, from: View, to: View) {
+  claim succeeds
+    == (reaches_first(old scratch, from, from.size) and reaches_first(old scratch, to, from.size))
+  claim changes_only(scratch, to, old scratch)
+  claim scratch.faults.size == old scratch.faults.size + (if fails { 1 } else { 0 })
+
+  scratch.copy_all(from, to)
+}
+
+// Whether the first `count` indexes of the view can all be read and written.
+pub spec fn reaches_first(scratch: Watched<Int>, view: View, count: Int) -> Bool {
+  count == 0 or scratch.is_live(view) and count <= view.size
+}
+
+// Every cell that isn't in the view means what it did before.
+pub spec fn changes_only(scratch: Watched<Int>, view: View, before: Watched<Int>) -> Bool {
+  every cell in 0..before.size() {
+    identical(scratch.meaning(cell), before.meaning(cell))
+      or any index in 0..view.size { view.position(index) == cell }
+  }
 }
