@@ -80,3 +80,70 @@ test "each kind of fault has its own words" {
     call 11 in step "start": release goes through a view whose region was released by call 10 in step "start"
     """
 }
+
+test "a report has every fault in order, and a refused reset or release says which generation" {
+  var scratch = Watched<Int>.new(2)
+  first = scratch.carve("pair", 0, 2)
+  _ = scratch.reset(first)
+  expect scratch.reset(first) fails _
+  expect scratch.release(first) fails _
+
+  expect "{scratch.report()}" == """
+    2 faults
+    call 3 in step "start": reset goes through a view from before a reset
+      region: pair (generation 2, 2 cells from 0), since call 2 in step "start"
+      the view is from generation 1
+    call 4 in step "start": release goes through a view from before a reset
+      region: pair (generation 2, 2 cells from 0), since call 2 in step "start"
+      the view is from generation 1
+    0 writes were never read
+    """
+}
+
+test "a long report's own text isn't cut short" {
+  var scratch = Watched<Int>.new(1)
+  one = scratch.carve("one", 0, 1)
+  for round in 0..400 {
+    scratch.step("round {round}")
+    scratch.set(one, 0, round)
+    expect scratch.get(one, 1) fails _
+  }
+
+  text = "{scratch.report()}"
+  expect text.count("doesn't fit in the buffer") == 400 and text.count("1 write to one[0]") == 400
+  expect text.ends_with(`step "round 399": 1 write to one[0], still in the buffer`)
+}
+
+test "a trail is whole up to eight copies, and then loses its oldest" {
+  var scratch = Watched<Int>.new(1)
+  one = scratch.carve("one", 0, 1)
+  for _ in 0..8 { scratch.store(one, 0, scratch.load(one, 0)) }
+  expect scratch.get(one, 0) fails _
+  scratch.store(one, 0, scratch.load(one, 0))
+  expect scratch.get(one, 0) fails _
+
+  origin = `origin: load one[0] (cell 0, generation 1), call 2 in step "start"`
+  copied = "copied by: store one[0] (cell 0, generation 1)"
+  expect "{scratch.faults[0]}".contains("{origin}\n  {copied}, call 3 ")
+  expect "{scratch.faults[1]}".contains("{origin}\n  1 earlier copy, and then\n  {copied}, call 5 ")
+  expect scratch.faults.all(fault => "{fault}".count(copied) == 8)
+}
+
+test "a line of unread writes counts each write, and is for one step, region and fate" {
+  var scratch = Watched<Int>.new(4)
+  left = scratch.carve("left", 0, 2)
+  right = scratch.carve("right", 2, 2)
+  for value in 0..4 { scratch.set(left, 1, value) }
+  scratch.set(right, 1, 0)
+  scratch.step("later")
+  scratch.set(right, 0, 0)
+
+  expect "{scratch.report()}" == """
+    0 faults
+    6 writes were never read
+    step "start": 3 writes to left[1], overwritten in step "start"
+    step "start": 1 write to left[1], still in the buffer
+    step "start": 1 write to right[1], still in the buffer
+    step "later": 1 write to right[0], still in the buffer
+    """
+}
