@@ -47,7 +47,7 @@ step "gather": 1 write to input[1], still in the buffer
 
 In `input[4]`, the 4 counts from the start of the region, while `cell 4` counts from the start of the buffer. demo/main.stet is a whole program, whose bug is a stale value.
 
-A test shows only the first 2,000 bytes of each of those two parts, which is room for about seven faults, or two that have long trails of copies. It marks a cut with `…`, and the counts are always of everything. To see the rest, use `Watched.new`, and look through `scratch.report()` or print it from a program, as the demo does.
+A test shows only the first 2,000 bytes of each of those two parts, which is room for about six faults, or two that have long trails of copies. It marks a cut with `…`, and the counts are always of everything. To see the rest, use `Watched.new`, and look through `scratch.report()` or print it from a program, as the demo does. If several tests fail, only the first one's report is shown, unless you run `stet test -v`.
 
 ## Calls
 | On either buffer | |

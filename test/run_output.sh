@@ -36,10 +36,10 @@ test "gives up" {
 test "many" { Watched<Int>.run(8, (edit scratch) => misuse(edit scratch, 400)) }
 END
 
-# Runs one of those tests, which has to fail.
+# Runs those tests with these options. They have to fail.
 run() {
-  if stet test "$folder/failing.tests" --only "$1" > "$folder/output" 2>&1; then
-    echo "the test \"$1\" passed, though it has a fault"
+  if stet test "$folder/failing.tests" "$@" > "$folder/output" 2>&1; then
+    echo "with $*, the tests passed, though they have faults"
     exit 1
   fi
 }
@@ -53,7 +53,7 @@ shows() {
   esac
 }
 
-run uncaught
+run --only uncaught
 shows <<'END'
 2 faults
 call 3 in step "work": get at index 0 of a view of size 4 needs a value that was never written
@@ -70,7 +70,7 @@ step "work": 1 write to row[1], still in the buffer
 END
 
 # The code's own failure doesn't hide the faults that it caught.
-run "gives up"
+run --only "gives up"
 shows <<'END'
 2 faults
 call 3 in step "work": get at index 0
@@ -78,7 +78,7 @@ END
 
 # The runner cuts a long value short, as README.md says. The count, the first faults and the unread
 # writes still have to be shown.
-run many
+run --only many
 shows <<'END'
 400 faults
 call 3 in step "work": get at index 0 of a view of size 4 needs a value that was never written
@@ -90,3 +90,16 @@ shows <<'END'
 1 write was never read
 step "work": 1 write to row[1], still in the buffer
 END
+
+# When several tests fail, README.md says that -v shows each one's report.
+run -v
+shows <<'END'
+call 5 in step "work": set at index 2
+END
+shows <<'END'
+call 4 in step "work": get at index 0 of a view of size 4 needs a value that was never written
+END
+shows <<'END'
+400 faults
+END
+[ "$(grep -c "1 write was never read" "$folder/output")" = 3 ]
