@@ -76,15 +76,36 @@ A bad call fails with a `Fault`, and changes no cell. The buffer keeps the fault
 Use a view with the buffer that made it. Another buffer refuses it, unless it was carved in the same way, and then takes it for one of its own.
 
 ## What's proved
-These are proved for buffers of Int, about the calls on single cells and regions.
-- A carve of free cells, and an access inside a view whose region hasn't been reset or released, are never refused, unless they use a value that's unwritten or stale.
-- Over any run of calls, each value that a `Watched` gives is the one that an `Unwatched` gives after the calls that were allowed (proved.stet).
-- Using a cell that's unwritten or stale, or a copy of one however many copies later, is a fault that names the cell where it began.
+These are proved for buffers of Int. The code is the same for other types, and one test uses Text. The claims on each call are in watched.stet and views.stet, and those on several calls are in proved.stet.
+
+**Correct code**
+- A carve of free cells, a slice or strided view that fits, and an access inside a view whose region hasn't been reset or released, are never refused, unless they use a value that's unwritten or stale.
+- Over any run of calls on single cells and regions, each value that a `Watched` gives is the one that an `Unwatched` gives after the calls that were allowed. An `Unwatched` doesn't panic at a carve or an access that a `Watched` allows.
+
+**Mistakes**
+- Using a cell that's unwritten or stale, or a copy of one however many copies later, is a fault, which says which of the two it was. It names the read that found the cell, with its call and step, any write that was left there, the number of copies and the latest eight.
 - A view from before a reset or a release is refused by every later read, write, reset and release.
 - A view's cells are all in the view that it was cut from, regions never overlap, and a write changes only the cell at its index.
-- Every call that a buffer refuses adds a fault to the report, and no fault is ever removed.
 
-Which writes were never read, and whether a value is called unwritten or stale, are only tested, against a slow model. The calls on whole views, that a slice which fits is always given, `run`, and the other details and wording of a report are only tested, by examples.
+**Reports**
+- Every call that a buffer refuses adds the fault that it fails with to the report, with its own number and step. No fault is ever changed or removed, and `check` fails with the report exactly when there is one.
+- The report lists each write of a value that was never read, once and in order, and none that was read. It says whether the write is still there, was discarded or was overwritten, and by which call.
+- A cell's last write, as `inspect` gives it, is the latest `set` or `store` that reached the cell.
+
+**Whole views, on a `Watched`**
+- `fill`, `set_all` and `copy_all` are refused exactly when they would go through a view that the buffer refuses, or past its end. So a copy is never refused for what its cells hold, even where its views overlap. They change no cell outside the view that they write to.
+- `fill` leaves its value in every cell, and `set_all` leaves each value at its index, unless the stride is 0.
+- `get_all` returns the view's values, and is refused exactly when a `get` of one of them would be.
+
+### What's only tested
+- **Against a slow model** (tests/model.tests), on generated runs and on copies between any two small views:
+  - which value or origin `copy_all` leaves in each cell, the order in which a call on a whole view works, and what it leaves if it's refused partway;
+  - a fault's other details: which kind of stray or old view it was, the call's arguments, and the region and cell that it names;
+  - the names of regions, and the owner that `inspect` gives.
+- **By examples:** all of a report's text, `Watched.run` and what a test shows of it (test/run_output.sh), the refusal's kind for another buffer's view, and on an `Unwatched`, the calls on whole views and the panic at leaving the array.
+
+### What's checked at run time
+The proofs about a `Watched` cover calls that return. Apart from `run`, it's written to panic only if a count of calls, generations or copies overflows an Int, or if a view has a cell outside its region, which is checked on every access. An `Unwatched` checks each index against its array.
 
 ## Cost
 On a million Ints (bench/main.stet), an `Unwatched` is as fast as a List, and a `Watched` takes about 20 ns an access and 70 bytes a cell. A reset takes constant time. Every fault, region and unread write is kept for the report, so memory grows with those: a run with 5 million unread writes took 1 GB.
