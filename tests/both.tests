@@ -59,3 +59,20 @@ test "a plain array panics at an access that leaves it" {
     if is_write { plain.set(pair, index, 7) } else { _ = plain.get(pair, index) }
   }) fails tasks.StopReport { .. }
 }
+
+// Splits stereo samples into the left channel backward, and the right one forward.
+fn channels<S: Scratch<Int>>(edit scratch: S, samples: [Int]) -> (List<Int>, List<Int>) {
+  frames = samples.size / 2
+  input = scratch.carve("input", 0, samples.size)
+  scratch.set_all(input, samples)
+  left = input.strided(0, 2, frames).strided(frames - 1, -1, frames)
+  right = input.strided(1, 2, frames)
+  (scratch.get_all(left), scratch.get_all(right))
+}
+
+test "code that reverses or splits its input also works when there's none" {
+  var plain = Unwatched<Int>.new(4, 0)
+  expect channels(edit plain, [1, 2, 3, 4]) == ([3, 1], [2, 4])
+  expect channels(edit plain, []) == ([], [])
+  expect Watched<Int>.run(4, (edit scratch) => channels(edit scratch, [])) == ([], [])
+}
