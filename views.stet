@@ -100,10 +100,9 @@ fn View.ends(self) -> (Int, Int) {
 // What `cell` means, in arithmetic that can't overflow.
 pub spec fn View.position(self, index: Int) -> Int { @start + @stride * index }
 
-// Whether these indexes are all in the view. An empty view may also start just past its end.
+// Whether these indexes are all in the view, so that a loop over them would stay inside it.
 pub spec fn View.has_room_for(self, first: Int, stride: Int, count: Int) -> Bool {
-  if count == 0 { return 0 <= first <= @size }
-  0 < count <= 1 << 56 and every index in 0..count { 0 <= first + stride * index < @size }
+  0 <= count <= 1 << 56 and every index in 0..count { 0 <= first + stride * index < @size }
 }
 
 // Whether a cell is in the whole region that the view was cut from.

@@ -33,7 +33,7 @@ test "a view is given exactly when all of its indexes are in the parent" {
   view = ten_cells_from_100()
   for first in -2..12 {
     for stride in -11..12 {
-      for count in 1..12 {
+      for count in 0..12 {
         indexes = List.filled_by(count, i => first + i * stride)
         if indexes.all(index => 0 <= index < 10) {
           expect cells_of(view.strided(first, stride, count)) == indexes.map(index => 100 + index)
