@@ -34,7 +34,8 @@
 - `copy_all` loads and stores a cell at a time. But if the spans of its views meet, from the lowest
   cell of each to the highest, it loads every cell before it stores any.
 - A slice that doesn't fit fails at once with `BadView`. That isn't a fault in the report, since no
-  buffer is involved. An empty view may start just past the end, and no view has over 2^56 indexes.
+  buffer is involved. An empty slice may start just past the end, and an empty strided view
+  anywhere. No view has over 2^56 indexes.
 - If a view of at most one cell has a stride or a start that's too large for an Int, it gets the
   nearest Int. That only affects which cell a stray index is said to lead to.
 - An `Unwatched` checks only that it stays inside its array, and panics if it doesn't.

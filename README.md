@@ -62,7 +62,7 @@ A test shows only the first 2,000 bytes of each of those two parts, which is roo
 
 | On a view | |
 |-|-|
-| `slice(first, count)`, `strided(first, stride, count)` | Returns a part of the view, or fails with `BadView` if that doesn't fit. A stride may be negative or 0. |
+| `slice(first, count)`, `strided(first, stride, count)` | Returns a part of the view, or fails with `BadView` if that doesn't fit. A stride may be negative or 0, and a strided view of no cells always fits. |
 
 | Only in tests | |
 |-|-|

@@ -26,7 +26,8 @@ internal fn whole(lease: Lease) -> View {
   View { lease, start: lease.start, stride: 1, size: lease.size }
 }
 
-// Returns a view of `count` cells in a row, beginning at index `first` of this one.
+// Returns a view of `count` cells in a row, beginning at index `first` of this one. As with a slice
+// of a plain array, an empty one may start at the end, but not past it.
 pub fn View.slice(self, first: Int, count: Int) -> View fails BadView {
   claim succeeds == (first >= 0 and count >= 0 and first + count <= @size)
   claim if succeeds { result.lease == @lease and result.size == count }
@@ -34,11 +35,13 @@ pub fn View.slice(self, first: Int, count: Int) -> View fails BadView {
     every index in 0..count { result.position(index) == @position(first + index) }
   }
 
+  if not 0 <= first <= @size { fail BadView { first, stride: 1, count, parent_size: @size } }
   @strided(first, 1, count)
 }
 
 // Returns a view of this one's indexes `first`, `first + stride` and so on, `count` in all. A
-// negative stride runs backward, and a stride of 0 repeats one cell.
+// negative stride runs backward, and a stride of 0 repeats one cell. An empty view always fits,
+// wherever it starts, so `strided(size - 1, -1, size)` reverses a view of any size.
 pub fn View.strided(self, first: Int, stride: Int, count: Int) -> View fails BadView {
   claim succeeds == @has_room_for(first, stride, count)
   claim if succeeds { result.lease == @lease and result.size == count }
@@ -52,7 +55,7 @@ pub fn View.strided(self, first: Int, stride: Int, count: Int) -> View fails Bad
   refusal = BadView { first, stride, count, parent_size: @size }
   size = Size.of(count) else fail refusal
   last = i128(first) + i128(stride) * (i128(size) - 1)
-  fits = if size == 0 { 0 <= first <= @size } else { @has(first) and 0 <= last < i128(@size) }
+  fits = size == 0 or @has(first) and 0 <= last < i128(@size)
   if not fits { fail refusal }
 
   // The stride can be too large for an Int only in a view of at most one cell, and the start only

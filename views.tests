@@ -14,10 +14,11 @@ test "slices and strides combine" {
   expect cells_of(view.strided(4, 0, 3)) == [104, 104, 104]
 }
 
-test "an empty view can start at the end, but not past it" {
+test "an empty slice can start at the end, but not past it" {
   view = ten_cells_from_100()
   expect view.slice(10, 0).size == 0
   expect view.slice(11, 0) fails BadView { .. }
+  expect view.slice(-1, 0) fails BadView { first: -1, stride: 1, count: 0, parent_size: 10 }
 }
 
 test "a view has to fit in its parent, and not just in the region" {

@@ -82,3 +82,15 @@ test "a view of a region that this buffer doesn't have is refused" {
   expect ours.set(theirs.carve("large", 0, 6), 0, 1) fails Fault { problem: :foreign_view, .. }
   expect ours.set(theirs.carve("extra", 6, 2), 0, 1) fails Fault { problem: :foreign_view, .. }
 }
+
+test "an empty view gives no access, even if it starts in a neighbor or far away" {
+  var scratch = Watched<Int>.new(4)
+  left = scratch.carve("left", 0, 2)
+  right = scratch.carve("right", 2, 2)
+  scratch.set(right, 1, 7)
+
+  expect scratch.set(left.strided(3, 1, 0), 0, 8) fails Fault { problem: :neighbor, .. }
+  far = right.strided(each(Int.max_value(), Int.min_value()), each(-1, 2), 0)
+  expect scratch.set(far, 0, 8) fails Fault { problem: :outside_buffer, .. }
+  expect scratch.get(right, 1) == 7
+}
