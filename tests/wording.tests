@@ -147,3 +147,18 @@ test "a line of unread writes counts each write, and is for one step, region and
     step "later": 1 write to right[0], still in the buffer
     """
 }
+
+test "regions with the same name each get their own line of unread writes" {
+  var scratch = Watched<Int>.new(8)
+  first = scratch.carve("tile", 0, 4)
+  second = scratch.carve("tile", 4, 4)
+  for index in [0, 1] { scratch.set(first, index, 7) }
+  for index in [2, 3] { scratch.set(second, index, 7) }
+
+  expect "{scratch.report()}" == """
+    0 faults
+    4 writes were never read
+    step "start": 2 writes to tile[0, 1] (region at cell 0), still in the buffer
+    step "start": 2 writes to tile[2, 3] (region at cell 4), still in the buffer
+    """
+}
