@@ -162,3 +162,23 @@ test "regions with the same name each get their own line of unread writes" {
     step "start": 2 writes to tile[2, 3] (region at cell 4), still in the buffer
     """
 }
+
+// Each cell of three tiles is written up to twice and never read. There are 3^6 ways to do that.
+test "the text tells which cells had unread writes, whatever the regions are named" {
+  names: List<Text> = ["tile", each("tile", "edge"), each("tile", "edge", "corner")]
+  var texts = Set<Text>()
+  for pattern in 0..729 {
+    var scratch = Watched<Int>.new(6)
+    for position, name in names {
+      tile = scratch.carve(name, 2 * position, 2)
+      for index in 0..2 {
+        writes = pattern / 3.pow(2 * position + index) % 3
+        for _ in 0..writes { scratch.set(tile, index, 7) }
+      }
+    }
+
+    texts.add("{scratch.report()}")
+  }
+
+  expect texts.size == 729
+}
