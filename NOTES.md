@@ -28,6 +28,8 @@
 - A cell is stale, and not unwritten, if anything was ever written to it, even a copy of garbage.
 - An origin lists the latest 8 copies of its value, and counts the earlier ones.
 - A copy of an unwritten or stale cell is never listed as an unread write.
+- In a report's text, unread writes share a line if they have the same step and fate, and their
+  regions have the same name and start, whatever their generations.
 - A refused read doesn't count as a read.
 - A call on a whole view stops at its first fault, and keeps the writes that it had made. With
   nothing to read or write, it checks nothing.

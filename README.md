@@ -42,7 +42,7 @@ call 16 in step "add up": get at index 2 of a view of size 4 needs a value that 
   origin: load input[4] (cell 4, generation 1), call 10 in step "gather"
   copied by: store evens[2] (cell 10, generation 1), call 11 in step "gather"
   logged  unread = 1 write was never read
-step "gather": 1 write to input[1], still in the buffer
+step "gather": 1 write to input[1] (region at cell 0), still in the buffer
 ```
 
 In `input[4]`, the 4 counts from the start of the region, while `cell 4` counts from the start of the buffer. demo/main.stet is a whole program, whose bug is a stale value.

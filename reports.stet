@@ -38,8 +38,9 @@ internal fn Report.unread_section(self) -> Section {
   }
 }
 
-// The unread writes that one step made to one region, and that met the same fate.
-data Batch { step: Text, region: Text, fate: Text }
+// The unread writes that one step made to one region, and that met the same fate. Regions may
+// share a name, so it takes their start to tell them apart.
+data Batch { step: Text, region: Text, region_start: Size, fate: Text }
 
 // One loop can make a million unread writes, so they get a line for each batch.
 fn unread_lines(unread: [UnreadWrite]) -> List<Text> {
@@ -49,6 +50,7 @@ fn unread_lines(unread: [UnreadWrite]) -> List<Text> {
     batch = Batch {
       step: write.stamp.step.value,
       region: write.region.name,
+      region_start: write.region.start,
       fate: each.fate.wording(),
     }
 
@@ -57,7 +59,8 @@ fn unread_lines(unread: [UnreadWrite]) -> List<Text> {
 
   batches.map((batch, offsets) => {
     count = offsets.size.with_noun("write", "writes")
-    "step \"{batch.step}\": {count} to {batch.region}[{runs_text(offsets)}], {batch.fate}"
+    place = "{batch.region}[{runs_text(offsets)}] (region at cell {batch.region_start})"
+    "step \"{batch.step}\": {count} to {place}, {batch.fate}"
   })
 }
 

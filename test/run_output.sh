@@ -66,7 +66,7 @@ call 5 in step "work": set at index 2 of a view of size 2 strays out of its regi
 END
 shows <<'END'
 1 write was never read
-step "work": 1 write to row[1], still in the buffer
+step "work": 1 write to row[1] (region at cell 0), still in the buffer
 END
 
 # The code's own failure doesn't hide the faults that it caught.
@@ -88,7 +88,7 @@ shows <<'END'
 END
 shows <<'END'
 1 write was never read
-step "work": 1 write to row[1], still in the buffer
+step "work": 1 write to row[1] (region at cell 0), still in the buffer
 END
 
 # When several tests fail, README.md says that -v shows each one's report.

@@ -28,9 +28,9 @@ test "a report shows the bad access, the value's origin and the unread writes" {
       left over from: set input[5] (cell 5, generation 1), call 6 in step "frame 1"
       copied by: store output[1] (cell 7, generation 1), call 11 in step "gather"
     6 writes were never read
-    step "frame 1": 4 writes to input[0..=4 by 2, 5], discarded by a reset or a release
-    step "frame 2": 1 write to output[1], overwritten in step "gather"
-    step "frame 2": 1 write to output[3], still in the buffer
+    step "frame 1": 4 writes to input[0..=4 by 2, 5] (region at cell 0), discarded by a reset or a release
+    step "frame 2": 1 write to output[1] (region at cell 6), overwritten in step "gather"
+    step "frame 2": 1 write to output[3] (region at cell 6), still in the buffer
     """
 }
 
@@ -111,7 +111,9 @@ test "a long report's own text isn't cut short" {
 
   text = "{scratch.report()}"
   expect text.count("doesn't fit in the buffer") == 400 and text.count("1 write to one[0]") == 400
-  expect text.ends_with(`step "round 399": 1 write to one[0], still in the buffer`)
+  expect text.ends_with(
+    `step "round 399": 1 write to one[0] (region at cell 0), still in the buffer`
+  )
 }
 
 test "a trail is whole up to eight copies, and then loses its oldest" {
@@ -141,10 +143,10 @@ test "a line of unread writes counts each write, and is for one step, region and
   expect "{scratch.report()}" == """
     0 faults
     6 writes were never read
-    step "start": 3 writes to left[1], overwritten in step "start"
-    step "start": 1 write to left[1], still in the buffer
-    step "start": 1 write to right[1], still in the buffer
-    step "later": 1 write to right[0], still in the buffer
+    step "start": 3 writes to left[1] (region at cell 0), overwritten in step "start"
+    step "start": 1 write to left[1] (region at cell 0), still in the buffer
+    step "start": 1 write to right[1] (region at cell 2), still in the buffer
+    step "later": 1 write to right[0] (region at cell 2), still in the buffer
     """
 }
 
