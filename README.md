@@ -79,7 +79,7 @@ Use a view with the buffer that made it. Another buffer refuses it, unless it wa
 These are proved for buffers of Int. The code is the same for other types, and one test uses Text. The claims on each call are in watched.stet and views.stet, and those on several calls are in proved.stet.
 
 **Correct code**
-- A carve of free cells, a slice or strided view that fits, and an access inside a view whose region hasn't been reset or released, are never refused, unless they use a value that's unwritten or stale.
+- A carve of free cells, a slice or strided view that fits, and an access inside a view whose region hasn't been reset or released, are never refused, unless they use a value that's unwritten or stale. A cell is free until a carve that asks for it succeeds, and again once that region is released.
 - Over any run of calls on single cells and regions, each value that a `Watched` gives is the one that an `Unwatched` gives after the calls that were allowed. An `Unwatched` doesn't panic at a carve or an access that a `Watched` allows.
 
 **Mistakes**

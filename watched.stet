@@ -103,6 +103,12 @@ pub unique type Watched<T: Copy + Owned> {
   }
   claim every pub method except [set, store, reset, release] { @keeps_cells(old self, 0, 0) }
 
+  // Only a carve or a release changes which cells are free, and not if it's refused.
+  claim every pub method except [carve, release] { @keeps_free_cells(old self, 0, 0) }
+  claim every pub method {
+    if fails { @keeps_free_cells(old self, 0, 0) }
+  }
+
   // A cell's last writer outlasts a reset, a release and a new owner.
   claim every pub method except [set, store] { @keeps_last_writes(old self, none) }
   claim every pub method {
@@ -168,6 +174,11 @@ pub Watched<T> is Scratch<T> {
       every index: Int { result.position(index) == start + index }
     }
 
+    claim @keeps_free_cells(old self, start, size)
+    claim if succeeds {
+      every cell in start..start + size { not @has_room(cell, 1) }
+    }
+
     @now.number += 1
     if start < 0 or size < 0 or start > @size() - size {
       fail @record(:outside_buffer, :carve(name, start, size), none, none)
@@ -211,6 +222,8 @@ pub Watched<T> is Scratch<T> {
     claim if succeeds { @ends_only_region_of(view, old self) } else { @keeps_views(old self) }
     claim if succeeds { @wipes_only_region_of(view, old self) }
     claim if succeeds { @discards_unread_in_region_of(view, old self) }
+    claim if succeeds { @has_room(view.lease.start, view.lease.size) }
+    claim @keeps_free_cells(old self, view.lease.start, view.lease.size)
 
     @now.number += 1
     if @view_problem(view) is some(problem) { fail @record(problem, :release(view), view, none) }
@@ -495,6 +508,13 @@ pub spec fn Watched.has_room(self, start: Int, size: Int) -> Bool {
     and size >= 0
     and start + size <= @owners.size
     and every cell in start..start + size { @owners[cell] is none }
+}
+
+// The same cells are free as before, apart from the `count` that begin at `start`.
+pub spec fn Watched.keeps_free_cells(self, before: Watched<T>, start: Int, count: Int) -> Bool {
+  every cell in 0..@owners.size {
+    start <= cell < start + count or (@owners[cell] is none) == (before.owners[cell] is none)
+  }
 }
 
 // Whether the view is of one of this buffer's regions, in its current generation.
