@@ -44,6 +44,14 @@ data ModelView {
   is_alive: Bool = true,
 }
 
+// Where an index leads, even if that's too far away for an Int.
+fn ModelView.target(self, index: Int) -> i128 { i128(@first) + i128(@stride) * i128(index) }
+
+// What a view's start or stride becomes if it's too large, as NOTES.md says.
+fn nearest(n: i128) -> Int {
+  Int.of(n) else if n < 0 { Int.min_value() } else { Int.max_value() }
+}
+
 // `meaning` is none until it's written in this generation. `write` is a position in `writes`.
 data ModelCell {
   owner: Int? = none,
@@ -153,13 +161,13 @@ fn Model.release(edit self, view: ModelView) fails Fault {
 
 fn Model.access(edit self, action: Action, view: ModelView, index: Int) -> Access fails Fault {
   call = Call.access(action, view.real, index)
-  target = view.first + view.stride * index
+  target = Int.of(view.target(index))
   @enter(call, view, target)
   if view.cells.get(index) is some(cell) {
     return Access { action, cell, region: Frozen.of(@regions[view.region].current), stamp: @now }
   }
 
-  problem: Problem = match @cells.get(target) {
+  problem: Problem = match @cells.get(target else -1) {
     none => :outside_buffer
     some(state) if state.owner is none => :unowned
     some(state) if state.owner == view.region => :outside_view
@@ -277,8 +285,8 @@ fn take_step(
         ..view,
         real,
         cells: List.filled_by(count, i => view.cells[first + i * stride]),
-        first: view.first + view.stride * first,
-        stride: view.stride * stride,
+        first: nearest(view.target(first)),
+        stride: nearest(i128(view.stride) * i128(stride)),
       })
 
       none
@@ -398,6 +406,17 @@ test "the buffer agrees with the model at each link of a long chain of copies" {
   for link in 0..100 {
     to = (link + 1) % 4
     steps.extend([:name, :load(0, link % 4), :use(0), :store(0, to, 0), :get(0, to)])
+  }
+
+  expect_agreement(steps)
+}
+
+test "the buffer agrees with the model once a view's strides multiply past an Int" {
+  stride = each(4, -2)
+  (first, count) = each((0, 0), (0, 1), (1, 0), (-1, 0))
+  var steps: List<Step> = [:carve(0, 4)]
+  for _ in 0..70 {
+    steps.extend([:cut(0, first, stride, count), :set(0, -1), :set(0, 0), :get(0, 1), :get(0, 2)])
   }
 
   expect_agreement(steps)
