@@ -66,14 +66,14 @@ A test shows only the first 2,000 bytes of each of those two parts, which is roo
 
 | Only in tests | |
 |-|-|
-| `Watched<T>.run(size, code)` | Runs the code on a new watched buffer, and returns its result, or panics with the report if there was a fault. Put `expect` around it, since one inside would end the test before the report is shown. |
+| `Watched<T>.run(size, code)` | Runs the code on a new watched buffer, and returns its result, or panics with the report if there was a fault. Put `expect` around it, since one inside would end the test before the report is shown. If the code swaps the buffer for another, only the one that's left there is checked. |
 | `Watched<T>.new(size)` | Makes a watched buffer, for a test that needs several or expects a fault. |
 | `report()`, `check()` | Returns the `faults` and the `unread` writes, or fails with them if there was a fault. |
 | `inspect(cell)` | Returns a cell's owner, generation and last write. |
 
-A bad call fails with a `Fault`, and changes no cell. The buffer keeps the fault too, so catching it hides nothing. A write that's never read is listed, but isn't a fault. To forbid those, expect `scratch.report().unread.is_empty()`.
+A bad call fails with a `Fault`, and changes no cell, though a call on a whole view keeps what it did before the bad index. The buffer keeps the fault too, so catching it hides nothing. A write that's never read is listed, but isn't a fault. To forbid those, expect `scratch.report().unread.is_empty()`.
 
-Use a view with the buffer that made it. Another buffer refuses it, unless it was carved in the same way, and then takes it for one of its own.
+Use a view with the buffer that made it. Another buffer whose regions were carved in the same order and places takes it for one of its own, whatever their names, and even if the first buffer has reset it.
 
 ## What's proved
 These are proved for buffers of Int. The code is the same for other types, and one test uses Text. The claims on each call are in watched.stet and views.stet, and those on several calls are in proved.stet.
@@ -84,16 +84,16 @@ These are proved for buffers of Int. The code is the same for other types, and o
 
 **Mistakes**
 - Using a cell that's unwritten or stale, or a copy of one however many copies later, is a fault, which says which of the two it was. It names the read that found the cell, with its call and step, any write that was left there, the number of copies and the latest eight.
-- A view from before a reset or a release is refused by every later read, write, reset and release.
+- A view from before a reset or a release is refused by every later read, write, reset and release in that buffer.
 - A view's cells are all in the view that it was cut from, regions never overlap, and a write changes only the cell at its index.
 
 **Reports**
 - Every call that a buffer refuses adds the fault that it fails with to the report, with its own number and step. No fault is ever changed or removed, and `check` fails with the report exactly when there is one.
-- The report lists each write of a value that was never read, once and in order, and none that was read. It says whether the write is still there, was discarded or was overwritten, and by which call.
+- The report lists each write of a value that was never read, once and in order, and none that was read. A `load` counts as a read, even if nothing uses it. The report says whether the write is still there, was discarded or was overwritten, and by which call.
 - A cell's last write, as `inspect` gives it, is the latest `set` or `store` that reached the cell.
 
 **Whole views, on a `Watched`**
-- `fill`, `set_all` and `copy_all` are refused exactly when they would go through a view that the buffer refuses, or past its end. So a copy is never refused for what its cells hold, even where its views overlap. They change no cell outside the view that they write to.
+- `fill`, `set_all` and `copy_all` are refused exactly when they would go through a view that the buffer refuses, or past its end. So a copy is never refused for what its cells hold, even where its views overlap. They change no cell outside the view that they write to. With nothing to write, they accept any view.
 - `fill` leaves its value in every cell, and `set_all` leaves each value at its index, unless the stride is 0.
 - `get_all` returns the view's values, and is refused exactly when a `get` of one of them would be.
 
@@ -102,7 +102,7 @@ These are proved for buffers of Int. The code is the same for other types, and o
   - which value or origin `copy_all` leaves in each cell, the order in which a call on a whole view works, and what it leaves if it's refused partway;
   - a fault's other details: which kind of stray or old view it was, the call's arguments, and the region and cell that it names;
   - the names of regions, and the owner that `inspect` gives.
-- **By examples:** all of a report's text, `Watched.run` and what a test shows of it (test/run_output.sh), the refusal's kind for another buffer's view, and on an `Unwatched`, the calls on whole views and the panic at leaving the array.
+- **By examples:** all of a report's text, `Watched.run` and what a test shows of it (test/run_output.sh), the refusal's kind for another buffer's view, and on an `Unwatched`, `size`, the calls on whole views, that a reset doesn't panic, and the panic at leaving the array.
 
 ### What's checked at run time
 The proofs about a `Watched` cover calls that return. Apart from `run`, it's written to panic only if a count of calls, generations or copies overflows an Int, or if a view has a cell outside its region, which is checked on every access. An `Unwatched` checks each index against its array.
