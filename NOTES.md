@@ -1,26 +1,10 @@
 # Notes
 
 ## Open questions about the spec
-- **Is a write that was never read a mistake?** Correct code often zero-fills more than it needs, so
-  such a write is listed in the report, but doesn't fail a check. Each is kept, at up to 200 bytes,
-  so a long run of correct code can fill the memory. The alternative is to count them past a limit.
-- **Does a copy count as a read?** Here it does. If a value is written, copied and then never used,
-  the report lists the copy, which is where the value was lost, and not the first write. But a `load`
-  that's never stored or used, as in half a swap, leaves nothing in the report. The alternative is
-  to count a load as a read only once it's stored or used.
-- **Does the code go on after a bad access?** Here the call fails and changes no cell. The buffer
-  also keeps the fault, in case the code under test catches the failure.
 - **Should a view be tied to one buffer?** A buffer has no identity without the Random port, which
   every importer would have to grant. So two buffers that are carved alike accept each other's
   views, whatever the regions' names, and each checks them against its own cells. That misses a
   mix-up of a front and a back buffer, even with a view that has ended in its own buffer.
-- **Should `Watched.run` notice that its buffer was replaced?** It checks the one that's there at
-  the end, so the faults in one that was swapped out are missed. Refusing that would also refuse
-  code that swaps two buffers, in a test that checks both.
-- **Should a call on a whole view refuse an old view if it has nothing to read or write?** Here it
-  checks nothing, since no cell is touched, so a test with only empty input misses the old view.
-- **Should a view that doesn't fit be in the report?** Here it fails at once with `BadView`, on both
-  buffers, since no buffer is involved. So if the code catches that, the report has nothing.
 
 ## Rules that must always hold
 1. Correct code is never refused, and reads exactly the values that it would get from a plain array.
@@ -30,6 +14,7 @@
 4. A write never changes a cell outside its view, so it can't damage a neighboring region.
 5. The report has every fault, even one that my code caught.
 6. The report lists every write that was never read, and none that was.
+7. Code on an `Unwatched` doesn't pay for the checks, even if it cuts a view for every row.
 
 ## Other rules
 - A report names a writer by the step that the code last named, which is "start" at first, and by
@@ -41,7 +26,10 @@
 - A copy of an unwritten or stale cell is never listed as an unread write.
 - In a report's text, unread writes share a line if they have the same step and fate, and their
   regions have the same name and start, whatever their generations.
-- A refused read doesn't count as a read.
+- A refused read doesn't count as a read. A `load` does, even if it's dropped. So if a value is
+  written, copied and never used, the report lists the copy, and not the first write.
+- A call on a whole view that has nothing to read or write checks nothing, so it takes any view.
+- A view that doesn't fit fails at once with `BadView`, on both buffers, and isn't in the report.
 - A call on a whole view stops at its first fault. The writes that it had made stay, and the reads
   count.
 - `copy_all` loads and stores a cell at a time. But if the spans of its views meet, from the lowest
