@@ -2,6 +2,7 @@
 import scratch_buffer { Scratch, Unwatched, Watched }
 
 const rounds = 10
+const row_size = 4
 
 // Each round makes four accesses for each cell in half of the buffer.
 fn reverse_and_add<S: Scratch<Int>>(edit scratch: S) -> Int {
@@ -25,6 +26,21 @@ fn reverse_and_add_bare(edit cells: [Int]) -> Int {
     for index in 0..half { cells[index] = index + round }
     for index in 0..half { cells[half + index] = cells[half - 1 - index] }
     for index in 0..half { total += cells[half + index] }
+  }
+
+  total
+}
+
+// The rows are short, so that cutting a view for each is much of the work.
+fn fill_and_add_rows<S: Scratch<Int>>(edit scratch: S) -> Int {
+  grid = scratch.carve("grid", 0, scratch.size())
+  var total = 0
+  for round in 0..rounds {
+    for number in 0..grid.size / row_size {
+      row = grid.slice(number * row_size, row_size)
+      scratch.fill(row, round)
+      for index in 0..row_size { total += scratch.get(row, index) }
+    }
   }
 
   total
@@ -66,9 +82,19 @@ fn main() {
     reverse_and_add(edit scratch)
   })
 
+  timed("unwatched rows", () => {
+    var scratch = Unwatched<Int>.new(size, 0)
+    fill_and_add_rows(edit scratch)
+  })
+
   timed("watched", () => {
     var scratch = Watched<Int>.new(size)
     reverse_and_add(edit scratch)
+  })
+
+  timed("watched rows", () => {
+    var scratch = Watched<Int>.new(size)
+    fill_and_add_rows(edit scratch)
   })
 
   timed("wasteful", () => {
