@@ -16,15 +16,19 @@ pub Unwatched<T> is Scratch<T> {
   fn step(edit self, _name: Str) {}
 
   fn carve(edit self, _name: Str, start: Int, size: Int) -> View fails nothing {
+    claim result.buffer_name is none
+
     if start < 0 or size < 0 or start > @cells.size - size {
       panic("a region has to fit in the buffer")
     }
 
-    views.whole(Lease { region_id: 0, generation: 1, start, size })
+    views.whole(none, Lease { region_id: 0, generation: 1, start, size })
   }
 
   fn reset(edit self, view: View) -> View fails nothing {
-    views.whole(Lease { ..view.lease, generation: view.lease.generation + 1 })
+    claim result.buffer_name is none
+
+    views.whole(none, Lease { ..view.lease, generation: view.lease.generation + 1 })
   }
 
   fn release(edit self, _view: View) fails nothing {}

@@ -6,7 +6,13 @@ internal data Lease { region_id: Size, generation: Int, start: Size, size: Size 
 
 // Evenly spaced cells in one region. Index 0 is the cell `start`, and each is `stride` past the
 // last.
-pub type View { internal readonly lease: Lease, start: Int, stride: Int, pub readonly size: Size }
+pub type View {
+  pub readonly buffer_name: Frozen<Text>?,  // It's shared, so that cutting a view never allocates.
+  internal readonly lease: Lease,
+  start: Int,
+  stride: Int,
+  pub readonly size: Size,
+}
   claim every index in 0..@size { @lease.covers(@start + @stride * index) }
 
 // A view that was asked for doesn't fit inside the one that it was to be cut from.
@@ -19,17 +25,19 @@ BadView is Shown {
   }
 }
 
-internal fn whole(lease: Lease) -> View {
+internal fn whole(take buffer_name: Frozen<Text>?, lease: Lease) -> View {
+  claim result.buffer_name == old buffer_name
   claim result.lease == lease and result.size == lease.size
   claim every index: Int { result.position(index) == lease.start + index }
 
-  View { lease, start: lease.start, stride: 1, size: lease.size }
+  View { buffer_name, lease, start: lease.start, stride: 1, size: lease.size }
 }
 
 // Returns a view of `count` cells in a row, beginning at index `first` of this one. As with a slice
 // of a plain array, an empty one may start at the end, but not past it.
 pub fn View.slice(self, first: Int, count: Int) -> View fails BadView {
   claim succeeds == (first >= 0 and count >= 0 and first + count <= @size)
+  claim if succeeds { result.buffer_name == @buffer_name }
   claim if succeeds { result.lease == @lease and result.size == count }
   claim if succeeds {
     every index in 0..count { result.position(index) == @position(first + index) }
@@ -44,6 +52,7 @@ pub fn View.slice(self, first: Int, count: Int) -> View fails BadView {
 // wherever it starts, so `strided(size - 1, -1, size)` reverses a view of any size.
 pub fn View.strided(self, first: Int, stride: Int, count: Int) -> View fails BadView {
   claim succeeds == @has_room_for(first, stride, count)
+  claim if succeeds { result.buffer_name == @buffer_name }
   claim if succeeds { result.lease == @lease and result.size == count }
   claim if succeeds {
     every index in 0..count {
@@ -61,6 +70,7 @@ pub fn View.strided(self, first: Int, stride: Int, count: Int) -> View fails Bad
   // The stride can be too large for an Int only in a view of at most one cell, and the start only
   // in an empty one. There they lead to none of the view's cells, so the nearest Int will do.
   View {
+    buffer_name: @buffer_name,
     lease: @lease,
     start: nearest_int(i128(@start) + i128(@stride) * i128(first)),
     stride: nearest_int(i128(@stride) * i128(stride)),

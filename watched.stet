@@ -28,6 +28,7 @@ type Slot { region: Frozen<Region>, released: Stamp? = none }
 // It's unique because a copy would have a separate history, in which an old view could still work
 // and a fault could be missing.
 pub unique type Watched<T: Copy + Owned> {
+  pub readonly name: Frozen<Text>?,
   entries: List<Entry<T>?>,
   owners: List<Size?>,  // For each cell, a position in `slots`.
   slots: List<Slot>,
@@ -95,7 +96,7 @@ pub unique type Watched<T: Copy + Owned> {
     @now.number == old @now.number + 1 and identical(@now.step, old @now.step)
   }
 
-  claim every pub method { @entries.size == old @entries.size }
+  claim every pub method { @entries.size == old @entries.size and @name == old @name }
 
   // Only a write, a reset or a release changes what a cell means, and not if it's refused.
   claim every pub method {
@@ -136,8 +137,9 @@ pub unique type Watched<T: Copy + Owned> {
     }
   }
 
-// Makes a buffer whose cells are all unwritten, and in no region.
-pub fn Watched.new(size: Size) -> Watched<T> {
+// Makes a buffer whose cells are all unwritten, and in no region. An empty name is no name.
+pub fn Watched.new(size: Size, name: Str = "") -> Watched<T> {
+  claim if name == "" { result.name is none } else { result.name?.value == name }
   claim result.size() == size and result.has_room(0, size) and result.faults.is_empty()
   claim every cell in 0..size {
     result.meaning(cell) is :blank and result.last_write(cell) is none
@@ -146,6 +148,7 @@ pub fn Watched.new(size: Size) -> Watched<T> {
   claim every write: Access, fate: Fate { not result.is_unread(write, fate) }
 
   Watched {
+    name: if name.is_empty() { none } else { Frozen.of(Text(name)) },
     entries: List.filled(size, none),
     owners: List.filled(size, none),
     slots: [],
@@ -170,6 +173,7 @@ pub Watched<T> is Scratch<T> {
   fn carve(edit self, name: Str, start: Int, size: Int) -> View fails Fault {
     claim succeeds == (old self).has_room(start, size)
     claim if succeeds { @is_live(result) and result.size == size }
+    claim if succeeds { result.buffer_name == @name }
     claim if succeeds {
       every index: Int { result.position(index) == start + index }
     }
@@ -194,7 +198,7 @@ pub Watched<T> is Scratch<T> {
     })
 
     @owners[start..start + size].fill(region_id)
-    views.whole(Lease { region_id, generation: 1, start, size })
+    views.whole(@name, Lease { region_id, generation: 1, start, size })
   }
 
   // Begins a new generation of the view's whole region, and returns a view of all of it. Its older
@@ -202,6 +206,7 @@ pub Watched<T> is Scratch<T> {
   fn reset(edit self, view: View) -> View fails Fault {
     claim succeeds == (old self).is_live(view)
     claim if succeeds { @is_live(result) and result.is_whole_region_of(view) }
+    claim if succeeds { result.buffer_name == @name }
     claim if succeeds { @ends_only_region_of(view, old self) } else { @keeps_views(old self) }
     claim if succeeds { @wipes_only_region_of(view, old self) }
     claim if succeeds { @discards_unread_in_region_of(view, old self) }
@@ -213,7 +218,7 @@ pub Watched<T> is Scratch<T> {
     var generation = slot.region.generation
     generation += 1
     slot.region = Frozen.of(Region { ..slot.region.value, generation, since: @now })
-    views.whole(Lease { ..view.lease, generation })
+    views.whole(@name, Lease { ..view.lease, generation })
   }
 
   // Ends the view's whole region, so that its cells can be carved again. Its views stop working.
@@ -391,8 +396,9 @@ pub fn Watched.check(self) fails Report {
 pub fn Watched.run<T: Copy + Owned, R: Owned, E>(
   size: Size,
   code: fn(edit Watched<T>) -> R fails E,
+  name: Str = "",
 ) -> R fails E {
-  var scratch = Watched<T>.new(size)
+  var scratch = Watched<T>.new(size, name)
   outcome = code(edit scratch) catch problem {
     scratch.panic_on_fault()
     fail problem
