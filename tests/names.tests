@@ -1,4 +1,4 @@
-import scratch_buffer { Unwatched, View, Watched }
+import scratch_buffer { Fault, Scratch, Unwatched, View, Watched }
 
 // A new buffer of four cells, and its view of them all.
 fn with_grid(name: Str) -> (Watched<Int>, View) {
@@ -23,4 +23,70 @@ test "an empty name is no name, and an Unwatched has none even for a view that i
   expect with_grid("").1.buffer_name is none
   expect plain.carve("grid", 0, 4).buffer_name is none
   expect plain.reset(with_grid("front").1).buffer_name is none
+}
+
+test "a view that has been reset doesn't work in another buffer" {
+  var (front, f) = with_grid("front"), (back, b) = with_grid("back")
+  back.fill(b, 2)
+  _ = front.reset(f)
+
+  expect back.get(f, 0) fails Fault { problem: :foreign_view, .. }
+  expect back.set(f, 1, 9) fails Fault { problem: :foreign_view, .. }
+  expect back.get_all(b) == [2, 2, 2, 2]
+  expect back.faults.size == 2 and front.faults.is_empty()
+  expect "{back.faults[0]}".starts_with("""
+    call 6 in step "start": get at index 0 of a view of size 4 goes through a view from another buffer
+      the view is from buffer front
+
+    """)
+}
+
+test "another buffer's view is refused while it's live, and so are its parts and its successor" {
+  var (front, f) = with_grid("front"), (back, b) = with_grid("back")
+  expect back.load(f.slice(1, 2), 0) fails Fault { problem: :foreign_view, .. }
+  expect back.set(f.strided(3, -1, 4), 0, 5) fails Fault { problem: :foreign_view, .. }
+  expect back.reset(f) fails Fault { problem: :foreign_view, .. }
+  expect back.release(f) fails Fault { problem: :foreign_view, .. }
+
+  back.set(b, 0, 1)
+  front.set(f, 0, 2)
+  expect back.get(b, 0) == 1 and front.get(f, 0) == 2
+
+  next = front.reset(f)
+  expect next.generation() == 2 and back.reset(b).generation() == 2
+  expect back.set(next, 0, 3) fails Fault { problem: :foreign_view, .. }
+  expect back.faults.all(fault => "{fault}".contains("\n  the view is from buffer front"))
+}
+
+test "having no name differs from having one" {
+  var (front, f) = with_grid("front"), (unnamed, u) = with_grid("")
+  var plain = Unwatched<Int>.new(4, 0)
+  for view in [u, plain.carve("grid", 0, 4)] {
+    expect front.set(view, 0, 1) fails Fault { problem: :foreign_view, .. }
+  }
+
+  expect front.faults.all(fault => not "{fault}".contains("the view is from"))
+  expect unnamed.set(f, 0, 1) fails Fault { problem: :foreign_view, .. }
+}
+
+test "buffers with the same name, or with none, take each other's views if they're carved alike" {
+  name = each("", "front")
+  var (second, own) = with_grid(name)
+  second.set(with_grid(name).1, 0, 7)
+  expect second.get(own, 0) == 7
+}
+
+test "values pass between buffers with different names" {
+  values = Watched<Int>.run(4, name: "front", (edit front) => {
+    Watched<Int>.run(4, name: "back", (edit back) => {
+      f = front.carve("grid", 0, 4)
+      b = back.carve("grid", 0, 4)
+      front.set_all(f, [1, 2, 3, 4])
+      for index in 0..4 { back.store(b, index, front.load(f, index)) }
+      expect back.use(front.load(f, 0)) == 1
+      back.get_all(b)
+    })
+  })
+
+  expect values == [1, 2, 3, 4]
 }
