@@ -167,6 +167,28 @@ pub proof fn an_ended_view_is_not_live(scratch: Watched<Int>, view: View) {
   claim not scratch.is_live(view)
 }
 
+// Any call that goes through a view.
+pub type Attempt = get(Int) | set(Int, Int) | load(Int) | store(Int, Held<Int>) | reset | release
+
+// The harm: a view reads or changes something in a buffer whose name differs from its maker's. The
+// claims on `carve`, `reset`, `slice` and `strided` say that every view has its maker's name.
+pub fn use_a_foreign_view(edit scratch: Watched<Int>, view: View, attempt: Attempt) {
+  proved require view.buffer_name != scratch.name
+  claim fails and scratch.faults.last() is some(fault) and fault.problem is :foreign_view
+  claim scratch.keeps_cells(old scratch, 0, 0) and scratch.keeps_last_writes(old scratch, none)
+  claim scratch.keeps_views(old scratch) and scratch.keeps_free_cells(old scratch, 0, 0)
+  claim scratch.keeps_unread(old scratch)
+
+  match attempt {
+    :get(index) => _ = scratch.get(view, index)
+    :set(index, value) => scratch.set(view, index, value)
+    :load(index) => _ = scratch.load(view, index)
+    :store(index, held) => scratch.store(view, index, held)
+    :reset => _ = scratch.reset(view)
+    :release => scratch.release(view)
+  }
+}
+
 // The calls on whole views are written once for any Scratch, so their claims on a Watched are here.
 
 pub fn fill_a_view(edit scratch: Watched<Int>, view: View, value: Int) {

@@ -124,7 +124,7 @@ pub spec fn View.region_has(self, cell: Int) -> Bool { @lease.covers(cell) }
 internal spec fn Lease.covers(self, cell: Int) -> Bool { @start <= cell < @start + @size }
 
 pub spec fn View.shares_region(self, other: View) -> Bool {
-  @lease.region_id == other.lease.region_id
+  @buffer_name == other.buffer_name and @lease.region_id == other.lease.region_id
 }
 
 // Whether this has all the cells of the other view's region, in order.

@@ -527,7 +527,8 @@ pub spec fn Watched.keeps_free_cells(self, before: Watched<T>, start: Int, count
 pub spec fn Watched.is_live(self, view: View) -> Bool {
   lease = view.lease
   slot = @slots.get(lease.region_id) else return false
-  slot.released is none
+  view.buffer_name == @name
+    and slot.released is none
     and slot.region.generation == lease.generation
     and slot.region.start == lease.start
     and slot.region.size == lease.size
@@ -536,7 +537,8 @@ pub spec fn Watched.is_live(self, view: View) -> Bool {
 // Whether the view's region has been reset or released since the view was made.
 pub spec fn Watched.has_ended(self, view: View) -> Bool {
   slot = @slots.get(view.lease.region_id) else return false
-  slot.released is not none or view.lease.generation < slot.region.generation
+  view.buffer_name == @name
+    and (slot.released is not none or view.lease.generation < slot.region.generation)
 }
 
 // Of the views that were live before, those of this view's region have ended, and no others.

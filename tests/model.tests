@@ -7,13 +7,18 @@ import scratch_buffer { Region, Scratch, Stamp, UnreadWrite, View, Watched }
 
 const buffer_size = 8
 
+// A run has a buffer for each of these, and begins with the first.
+const buffer_names: List<Text?> = [none, "front", "back"]
+
 // A Pick chooses among the latest views or held values, counting back.
 type Pick = Int where 0 <= it <= 3
+type Buffer = Int where 0 <= it <= 2
 type Small = Int where -1 <= it <= 5
 type Stride = Int where -2 <= it <= 5
 
 type Step =
   | name
+  | switch(Buffer)  // The next steps go to this buffer, with the views and held values so far.
   | carve(Small, Small)
   | cut(Pick, Small, Stride, Small)
   | reset(Pick)
@@ -37,6 +42,7 @@ data ModelRegion { current: Region, released: Stamp? = none }
 // `first` and `stride` are only for saying where a stray index leads.
 data ModelView {
   real: View,
+  buffer_name: Text?,
   region: Int,
   cells: List<Int>,
   first: Int,
@@ -63,6 +69,7 @@ data ModelCell {
 data ModelWrite { write: Access, was_read: Bool = false, fate: Fate = :pending }
 
 data Model {
+  name: Text?,
   cells: List<ModelCell>,
   now: Stamp,
   regions: List<ModelRegion> = [],
@@ -78,7 +85,14 @@ fn Model.cells_of(self, region: Int) -> List<Int> {
 
 fn Model.add_whole_view(edit self, real: View, region: Int) {
   first = @regions[region].current.start
-  @views.push(ModelView { real, region, cells: @cells_of(region), first, stride: 1 })
+  @views.push(ModelView {
+    real,
+    buffer_name: @name,
+    region,
+    cells: @cells_of(region),
+    first,
+    stride: 1,
+  })
 }
 
 fn Model.inspect(self, cell: Int) -> CellRecord? {
@@ -103,9 +117,10 @@ fn Model.refuse(edit self, problem: Problem, call: Call, view: ModelView?, cell:
   fault
 }
 
-// Counts a call through a view, and refuses it if the view has ended.
+// Counts a call through a view, and refuses it if the view is another buffer's or has ended.
 fn Model.enter(edit self, call: Call, view: ModelView, cell: Int?) fails Fault {
   @now.number += 1
+  if view.buffer_name != @name { fail @refuse(:foreign_view, call, none, cell) }
   if view.is_alive { return }
   problem: Problem = match @regions[view.region].released {
     some(stamp) => :released(stamp)
@@ -134,7 +149,7 @@ fn Model.carve(edit self, name: Text, start: Int, size: Int) -> Int fails Fault 
 
 fn Model.end(edit self, region: Int) {
   for edit view in @views {
-    if view.region == region { view.is_alive = false }
+    if view.buffer_name == @name and view.region == region { view.is_alive = false }
   }
 
   for cell in @cells_of(region) {
@@ -272,6 +287,7 @@ fn take_step(
       model.now.step = Frozen.of("step {number}")
       none
     }
+    :switch(_) => panic("this step isn't for one buffer")
     :carve(start, size) => {
       name = "region {number}"
       var region = 0
@@ -352,51 +368,78 @@ fn take_step(
 }
 
 fn expect_agreement(steps: [Step]) {
-  var scratch = Watched<Int>.new(buffer_size)
-  var model = Model {
+  var scratches = buffer_names.map(name => Watched<Int>.new(buffer_size, name: name else ""))
+  var models = buffer_names.map(name => Model {
+    name,
     cells: List.filled(buffer_size, ModelCell {}),
     now: Stamp { number: 0, step: Frozen.of(Text("start")) },
-  }
+  })
 
+  var current = 0
   for number, step in steps {
+    if step is :switch(next) {
+      models[next].views = replace(edit models[current].views, [])
+      models[next].held = replace(edit models[current].held, [])
+      current = next
+      continue
+    }
+
+    edit scratch = scratches[current]
+    edit model = models[current]
     (actual, expected) = take_step(edit scratch, edit model, step, number) else continue
     expect actual == expected
     for cell in 0..buffer_size { expect scratch.inspect(cell) == model.inspect(cell) }
   }
 
-  report = scratch.report()
-  expect report.faults == model.faults
-  unread = model.writes.filter(write => not write.was_read)
-  expect report.unread == unread.map(each => UnreadWrite { write: each.write, fate: each.fate })
+  for position, model in models {
+    report = scratches[position].report()
+    expect report.faults == model.faults
+    unread = model.writes.filter(write => not write.was_read)
+    expect report.unread == unread.map(each => UnreadWrite { write: each.write, fate: each.fate })
+  }
 }
 
 test "the buffer agrees with the model" (steps: List<Step>) {
   expect_agreement([Step.carve(0, 4), :carve(4, 3)].list() + steps)
 }
 
-// Generated lists are short and mostly refused, so these are long and lean toward calls that work.
+// Generated lists are short and mostly refused, so these steps lean toward calls that work.
+fn likely_step(edit rng: random.Rng) -> Step {
+  pick = min(rng.below(4), rng.below(4))
+  index = if rng.below(8) == 0 { rng.below(7) - 1 } else { rng.below(2) }
+  match rng.below(30) {
+    0..=2 => :carve(rng.below(6), 1 + rng.below(4))
+    3 => :cut(pick, rng.below(4), rng.below(4) - 1, 2)
+    4 => :reset(pick)
+    5 => :release(pick)
+    6..=10 => :get(pick, index)
+    11..=14 => :set(pick, index)
+    15..=18 => :load(pick, index)
+    19..=22 => :store(pick, index, rng.below(4))
+    23 => :use(pick)
+    24 => :fill(pick)
+    25 => :set_all(pick, rng.below(4))
+    26 => :get_all(pick)
+    27 | 28 => :copy_all(pick, rng.below(4))
+    else => :name
+  }
+}
+
 test "the buffer agrees with the model over a long run" (seed: u64) {
   var rng = random.new(seed)
-  expect_agreement(List.filled_by(400, _ => {
-    pick = min(rng.below(4), rng.below(4))
-    index = if rng.below(8) == 0 { rng.below(7) - 1 } else { rng.below(2) }
-    match rng.below(30) {
-      0..=2 => Step.carve(rng.below(6), 1 + rng.below(4))
-      3 => :cut(pick, rng.below(4), rng.below(4) - 1, 2)
-      4 => :reset(pick)
-      5 => :release(pick)
-      6..=10 => :get(pick, index)
-      11..=14 => :set(pick, index)
-      15..=18 => :load(pick, index)
-      19..=22 => :store(pick, index, rng.below(4))
-      23 => :use(pick)
-      24 => :fill(pick)
-      25 => :set_all(pick, rng.below(4))
-      26 => :get_all(pick)
-      27 | 28 => :copy_all(pick, rng.below(4))
-      else => :name
-    }
-  }))
+  expect_agreement(List.filled_by(400, _ => likely_step(edit rng)))
+}
+
+test "buffers that are carved alike agree with the model as views and values pass among them" (
+  seed: u64,
+) {
+  var rng = random.new(seed), steps = List<Step>()
+  for buffer in 0..3 { steps.extend([:switch(buffer), :carve(0, 4)]) }
+  for _ in 0..200 {
+    steps.push(if rng.below(6) == 0 { :switch(rng.below(3)) } else { likely_step(edit rng) })
+  }
+
+  expect_agreement(steps)
 }
 
 // Random runs seldom copy one value more than a few times.
