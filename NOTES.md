@@ -1,10 +1,7 @@
 # Notes
 
 ## Open questions about the spec
-- **Should a view be tied to one buffer?** A buffer has no identity without the Random port, which
-  every importer would have to grant. So two buffers that are carved alike accept each other's
-  views, whatever the regions' names, and each checks them against its own cells. That misses a
-  mix-up of a front and a back buffer, even with a view that has ended in its own buffer.
+None.
 
 ## Rules that must always hold
 1. Correct code is never refused, and reads exactly the values that it would get from a plain array.
@@ -15,6 +12,8 @@
 5. The report has every fault, even one that my code caught.
 6. The report lists every write that was never read, and none that was.
 7. Code on an `Unwatched` doesn't pay for the checks, even if it cuts a view for every row.
+8. A view never reads or changes anything in a watched buffer whose name differs from that of the
+   buffer that made it.
 
 ## Other rules
 - A report names a writer by the step that the code last named, which is "start" at first, and by
@@ -38,4 +37,8 @@
   2^56 indexes.
 - If a view of at most one cell has a stride or a start that's too large for an Int, it gets the
   nearest Int. That only affects which cell a stray index is said to lead to.
+- A fault for another buffer's view names that buffer whenever it has a name, even if the buffer
+  that refused it has the same one.
+- The view that a reset returns is from the buffer that did the reset, so on an `Unwatched` it has
+  no name, whoever made the old one.
 - An `Unwatched` checks only that it stays inside its array, and panics if it doesn't.

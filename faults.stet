@@ -98,8 +98,14 @@ Fault is Shown {
   fn text(self) -> Text {
     var lines: List<Text> = ["{@stamp}: {@call_text()} {@problem_text()}"]
     if @region is some(region) { lines.push("region: {region}, since {region.since}") }
-    if @problem is :stale_view and @call is :access(_, view, _) | :reset(view) | :release(view) {
-      lines.push("the view is from generation {view.generation()}")
+    if @call is :access(_, view, _) | :reset(view) | :release(view) {
+      if @problem is :stale_view {
+        lines.push("the view is from generation {view.generation()}")
+      }
+
+      if @problem is :foreign_view and view.buffer_name is some(name) {
+        lines.push("the view is from buffer {name.value}")
+      }
     }
 
     if @cell is some(record) {

@@ -473,7 +473,8 @@ fn Watched.view_problem(self, view: View) -> Problem? {
 fn Watched.knows(self, view: View) -> Bool {
   lease = view.lease
   region = @slots.get(lease.region_id)?.region else return false
-  region.start == lease.start
+  view.buffer_name == @name
+    and region.start == lease.start
     and region.size == lease.size
     and region.generation >= lease.generation
 }

@@ -90,3 +90,11 @@ test "values pass between buffers with different names" {
 
   expect values == [1, 2, 3, 4]
 }
+
+test "a fault names the view's buffer only if the view is foreign, even from a namesake" {
+  var (front, f) = with_grid("front"), namesake = Watched<Int>.new(4, name: "front")
+  _ = front.reset(f)
+  expect front.get(f, 0) fails Fault { problem: :stale_view, .. }
+  expect front.release(namesake.carve("half", 0, 2)) fails Fault { problem: :foreign_view, .. }
+  expect front.faults.map(fault => "{fault}".contains("from buffer front")) == [false, true]
+}
