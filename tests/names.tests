@@ -98,3 +98,23 @@ test "a fault names the view's buffer only if the view is foreign, even from a n
   expect front.release(namesake.carve("half", 0, 2)) fails Fault { problem: :foreign_view, .. }
   expect front.faults.map(fault => "{fault}".contains("from buffer front")) == [false, true]
 }
+
+test "an origin in another buffer says which" {
+  var (front, f) = with_grid("front"), (back, b) = with_grid("back")
+  back.set(b, 3, 7)
+  back.store(b, 0, front.load(f, 3))
+  expect back.get(b, 0) fails Fault { problem: :unwritten(_), .. }
+
+  expect front.faults.is_empty()
+  expect "{back.report()}" == """
+    1 fault
+    call 4 in step "start": get at index 0 of a view of size 4 needs a value that was never written
+      region: back/grid (generation 1, 4 cells from 0), since call 1 in step "start"
+      cell 0 belongs to back/grid (generation 1, 4 cells from 0)
+      its last write: store back/grid[0] (cell 0, generation 1), call 3 in step "start"
+      origin: load front/grid[3] (cell 3, generation 1), call 2 in step "start"
+      copied by: store back/grid[0] (cell 0, generation 1), call 3 in step "start"
+    1 write was never read
+    step "start": 1 write to back/grid[3] (region at cell 0), still in the buffer
+    """
+}
