@@ -118,3 +118,59 @@ test "an origin in another buffer says which" {
     step "start": 1 write to back/grid[3] (region at cell 0), still in the buffer
     """
 }
+
+type Buffer = Int where 0 <= it <= 2
+
+test "garbage names the buffer that it began in, and each one that copied it" (
+  first: Buffer,
+  route: List<Buffer>,
+  is_stale: Bool,
+) {
+  places = ["front/grid", "back/grid", "grid"]
+  var buffers = [with_grid("front"), with_grid("back"), with_grid("")]
+  if is_stale {
+    edit source = buffers[first]
+    source.0.set(source.1, 0, 7)
+    source.1 = source.0.reset(source.1)
+  }
+
+  var current = first
+  for next in route {
+    held = buffers[current].0.load(buffers[current].1, 0)
+    buffers[next].0.store(buffers[next].1, 0, held)
+    current = next
+  }
+
+  edit last = buffers[current]
+  expect last.0.get(last.1, 0) fails Fault { .. }
+  text = "{last.0.faults[0]}"
+  expect text.contains("origin: {if route.is_empty() { "get" } else { "load" }} {places[first]}[0]")
+  expect text.contains("left over from: set {places[first]}[0]") == is_stale
+  copies = text.lines().filter_map(line => line.strip_prefix("  copied by: store ")?.cut('[').0)
+  expect copies == route.last_items(8).map(buffer => places[buffer])
+}
+
+// Misuses a buffer in each way that mentions a region. The names of carves that are refused, and so
+// make no region, don't have "grid" in them.
+fn report_of_misuse(name: Str) -> Text {
+  var (scratch, ended) = with_grid(name)
+  scratch.fill(ended, 7)
+  grid = scratch.reset(ended)
+  scratch.store(grid, 1, scratch.load(grid, 0))
+  expect scratch.get(grid, 1) fails Fault { problem: :stale_value(_), .. }
+  expect scratch.get(ended, 1) fails Fault { problem: :stale_view, .. }
+  expect scratch.carve("extra", 1, 1) fails Fault { problem: :neighbor, .. }
+  expect scratch.get(with_grid("other").1, 1) fails Fault { problem: :foreign_view, .. }
+  scratch.release(grid)
+  expect scratch.get(grid, 1) fails Fault { problem: :released(_), .. }
+
+  low = scratch.carve("grid", 0, 2)
+  scratch.fill(scratch.carve("grid", 2, 2).strided(0, 0, 2), 8)
+  expect scratch.set(low, 2, 9) fails Fault { problem: :neighbor, .. }
+  "{scratch.report()}"
+}
+
+test "a buffer's name goes before every mention of its regions, and changes no other text" {
+  name = each("front", "a/b", " ", "név")
+  expect report_of_misuse(name) == report_of_misuse("").replace("grid", "{name}/grid")
+}
