@@ -6,7 +6,7 @@ None.
 ## Rules that must always hold
 1. Correct code is never refused, and reads exactly the values that it would get from a plain array.
 2. I can copy a cell that's unwritten or stale, but using it, or any copy of it, is always reported
-   with the cell that it first came from.
+   with the cell and the named buffer that it first came from, however many buffers it has been in.
 3. A view from before its region was reset or released never works again.
 4. A write never changes a cell outside its view, so it can't damage a neighboring region.
 5. The report has every fault, even one that my code caught.

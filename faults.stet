@@ -7,7 +7,19 @@ import ./views { View }
 pub data Stamp { number: Int, step: Frozen<Text> }
 
 // One generation of a region, and the call that began it.
-pub data Region { name: Text, generation: Int, start: Size, size: Size, since: Stamp }
+pub data Region {
+  name: Text,
+  generation: Int,
+  start: Size,
+  size: Size,
+  since: Stamp,
+  buffer_name: Text? = none,
+}
+
+// What a report's text calls the region.
+internal fn Region.full_name(self) -> Text {
+  if @buffer_name is some(buffer) { "{buffer}/{@name}" } else { @name }
+}
 
 pub type Action = get | set | load | store
 
@@ -82,14 +94,14 @@ Stamp is Shown {
 
 Region is Shown {
   fn text(self) -> Text {
-    "{@name} (generation {@generation}, {@size.with_noun("cell", "cells")} from {@start})"
+    "{@full_name()} (generation {@generation}, {@size.with_noun("cell", "cells")} from {@start})"
   }
 }
 
 // The number in brackets counts from the start of the region, whichever view was used.
 Access is Shown {
   fn text(self) -> Text {
-    place = "{@region.name}[{@cell - @region.start}]"
+    place = "{@region.full_name()}[{@cell - @region.start}]"
     "{@action.name} {place} (cell {@cell}, generation {@region.generation}), {@stamp}"
   }
 }

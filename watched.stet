@@ -194,7 +194,14 @@ pub Watched<T> is Scratch<T> {
 
     region_id = @slots.size
     @slots.push(Slot {
-      region: Frozen.of(Region { name, generation: 1, start, size, since: @now }),
+      region: Frozen.of(Region {
+        name,
+        generation: 1,
+        start,
+        size,
+        since: @now,
+        buffer_name: @name?.value,
+      }),
     })
 
     @owners[start..start + size].fill(region_id)

@@ -143,7 +143,8 @@ fn Model.carve(edit self, name: Text, start: Int, size: Int) -> Int fails Fault 
   }
 
   for cell in start..start + size { @cells[cell].owner = @regions.size }
-  @regions.push(ModelRegion { current: Region { name, generation: 1, start, size, since: @now } })
+  current = Region { name, generation: 1, start, size, since: @now, buffer_name: @name }
+  @regions.push(ModelRegion { current })
   @regions.size - 1
 }
 

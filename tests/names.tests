@@ -105,6 +105,9 @@ test "an origin in another buffer says which" {
   back.store(b, 0, front.load(f, 3))
   expect back.get(b, 0) fails Fault { problem: :unwritten(_), .. }
 
+  expect back.faults[0].problem is :unwritten(origin)
+    and origin.first_read.region.name == "grid"
+    and origin.first_read.region.buffer_name == "front"
   expect front.faults.is_empty()
   expect "{back.report()}" == """
     1 fault
