@@ -159,6 +159,40 @@ pub spec fn began_in(origin: Origin, scratch: Watched<Int>, cell: Int, copies: I
   }
 }
 
+// A cell of a view, in one of several buffers.
+pub data Stop { buffer: Size, view: View, index: Int }
+
+// Loads a blank cell, passes it through each stop, and uses it in any of the buffers. That's always
+// a fault, whose origin has the name of the buffer where the cell was.
+pub fn use_a_copy_elsewhere(edit buffers: [Watched<Int>], first: Stop, route: [Stop], last: Size) {
+  spec name = (old buffers)[first.buffer].name?.value
+
+  proved require can_reach(buffers, first) and last < buffers.size
+  proved require every stop in route { can_reach(buffers, stop) }
+  proved require buffers[first.buffer].meaning(first.view.position(first.index)) is :blank
+  claim fails
+    and buffers[last].blamed() is some(origin)
+    and origin.first_read.region.buffer_name == name
+    and origin.first_read.cell == first.view.position(first.index)
+
+  var held = buffers[first.buffer].load(first.view, first.index)
+  for stop in route {
+    invariant every other in route { can_reach(buffers, other) }
+    invariant held.meaning() is :garbage(origin)
+      and origin.first_read.region.buffer_name == name
+      and origin.first_read.cell == first.view.position(first.index)
+
+    buffers[stop.buffer].store(stop.view, stop.index, held)
+    held = buffers[stop.buffer].load(stop.view, stop.index)
+  }
+
+  _ = buffers[last].use(held)
+}
+
+pub spec fn can_reach(buffers: [Watched<Int>], stop: Stop) -> Bool {
+  stop.buffer < buffers.size and buffers[stop.buffer].reaches(stop.view, stop.index)
+}
+
 // Watched claims that a view that has ended stays that way, and each call claims that it refuses a
 // view that isn't live. This joins the two.
 pub proof fn an_ended_view_is_not_live(scratch: Watched<Int>, view: View) {

@@ -37,6 +37,7 @@ pub unique type Watched<T: Copy + Owned> {
   replaced: List<UnreadWrite>,  // The unread writes that are no longer in `entries`.
 }
   claim @owners.size == @entries.size
+  claim every slot in @slots { slot.region.buffer_name == @name?.value }
 
   // The owners agree with the regions that haven't been released, so those can't overlap.
   claim every slot in @slots { slot.region.start + slot.region.size <= @owners.size }
