@@ -1,7 +1,11 @@
 # Notes
 
 ## Open questions about the spec
-None.
+- **Should `==` tell apart two regions of an `Unwatched` that have the same cells?** It keeps no
+  records, so it knows a region only by its start and size. If cells are released and carved again,
+  the old and new views are equal there, though they differ on a `Watched`. The alternative is to
+  count its carves. That would either make every view larger, or change which of its views a
+  `Watched` with no name takes.
 
 ## Rules that must always hold
 1. Correct code is never refused, and reads exactly the values that it would get from a plain array.

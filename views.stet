@@ -15,6 +15,8 @@ pub type View {
 }
   claim every index in 0..@size { @lease.covers(@start + @stride * index) }
 
+View is Equal
+
 // A view that was asked for doesn't fit inside the one that it was to be cut from.
 pub data BadView { first: Int, stride: Int, count: Int, parent_size: Size }
 

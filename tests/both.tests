@@ -1,4 +1,4 @@
-import scratch_buffer { Scratch, Unwatched, Watched }
+import scratch_buffer { Scratch, Unwatched, View, Watched }
 import sim
 import tasks
 
@@ -38,6 +38,30 @@ test "a view has the same generation on both buffers" {
   var watched = Watched<Int>.new(4), plain = Unwatched<Int>.new(4, 0)
   expect generations(edit watched) == [1, 2, 3]
   expect generations(edit plain) == [1, 2, 3]
+}
+
+// Each of these differs from the first in one way: its start, stride, size, generation or region.
+fn unlike_views<S: Scratch<Int>>(edit scratch: S) -> List<View> {
+  left = scratch.carve("left", 0, 2)
+  right = scratch.carve("right", 2, 2)
+  first = left.strided(0, 1, 0)
+  [
+    first,
+    left.strided(1, 1, 0),
+    left.strided(0, 2, 0),
+    left.strided(0, 1, 1),
+    scratch.reset(left).strided(0, 1, 0),
+    right.strided(-2, 1, 0),
+  ]
+}
+
+test "on both buffers, views are equal only if they're alike in every way" {
+  var watched = Watched<Int>.new(4), plain = Unwatched<Int>.new(4, 0)
+  for views in [unlike_views(edit watched), unlike_views(edit plain)] {
+    for i, view in views {
+      for j, other in views { expect (view == other.slice(0, other.size)) == (i == j) }
+    }
+  }
 }
 
 test "a plain array panics at a region that doesn't fit" {

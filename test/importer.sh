@@ -1,0 +1,39 @@
+#!/bin/sh
+# The tests in tests/ are inside the package, where == works on private fields anyway. So this runs
+# one in a project of its own, which adds the package and grants it nothing.
+set -eu
+
+package=$PWD
+mkdir -p tmp
+folder=$(mktemp -d "$package/tmp/importer.XXXXXX")
+trap 'rm -r "$folder"' EXIT
+cd "$folder"
+cp "$package/package.stet" .
+stet add "$package" local/scratch_buffer
+
+cat > main.stet <<'END'
+import local/scratch_buffer { Fault, Report, Watched }
+
+fn report_of_one_fault(name: Str) -> Report {
+  var scratch = Watched<Int>.new(4, name: name)
+  _ = scratch.get(scratch.carve("grid", 0, 4), 0) catch Fault { .. } { 0 }
+  scratch.report()
+}
+
+test "an importer can compare views" {
+  var front = Watched<Int>.new(4, name: "front"), back = Watched<Int>.new(4, name: "back")
+  f = front.carve("grid", 0, 4)
+  expect f == f.slice(0, 4)
+  expect f != f.slice(0, 3) and f != back.carve("grid", 0, 4) and f != front.reset(f)
+}
+
+test "an importer can compare faults and reports" {
+  front = report_of_one_fault("front")
+  again = report_of_one_fault("front")
+  back = report_of_one_fault("back")
+  expect front == again and front.faults[0] == again.faults[0]
+  expect front != back and front.faults[0] != back.faults[0]
+}
+END
+
+stet test main.stet
