@@ -90,8 +90,8 @@ pub fn reads_match_a_plain_array(size: Size, filler: Int, commands: [Command]) -
   true
 }
 
-// That law is about calls that return. These two say that the plain array doesn't panic at a carve
-// or an access that a watched buffer allows.
+// That law is about calls that return. These say that the plain array doesn't panic at any call
+// that a watched buffer allows.
 pub fn carve_plainly(edit plain: Unwatched<Int>, watched: Watched<Int>, start: Int, size: Int) {
   proved require plain.cells.size == watched.size() and watched.has_room(start, size)
   claim never panics
@@ -111,6 +111,26 @@ pub fn access_plainly(
 
   plain.set(view.plain, index, plain.get(view.plain, index))
   plain.store(view.plain, index, plain.use(plain.load(view.plain, index)))
+}
+
+pub fn end_plainly(edit plain: Unwatched<Int>, view: View, step: Str) -> View {
+  proved require view.generation() < Int.max_value()
+  claim never panics
+  claim result.generation() == view.generation() + 1
+
+  plain.step(step)
+  plain.release(view)
+  plain.reset(view)
+}
+
+// Nor does a watched buffer panic at a reset, while its counts of generations and calls fit an Int.
+pub fn reset_watched(edit watched: Watched<Int>, view: View) -> View {
+  proved require view.generation() < Int.max_value()
+  proved require watched.latest_call().number < Int.max_value()
+  claim never panics
+  claim if succeeds { result.generation() == view.generation() + 1 }
+
+  watched.reset(view)
 }
 
 // A cell of a view.

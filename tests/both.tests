@@ -40,6 +40,25 @@ test "a view has the same generation on both buffers" {
   expect generations(edit plain) == [1, 2, 3]
 }
 
+// Returns the sum of the values that it read, and the last generation.
+fn reset_every_frame<S: Scratch<Int>>(edit scratch: S) -> (Int, Int) {
+  var pair = scratch.carve("pair", 0, 2), total = 0
+  for round in 0..100_000 {
+    pair = scratch.reset(pair)
+    scratch.set(pair, 1, round)
+    total += scratch.get(pair, 1)
+  }
+
+  (total, pair.generation())
+}
+
+test "a region can be reset on every frame of a long run" {
+  var watched = Watched<Int>.new(2), plain = Unwatched<Int>.new(2, 0)
+  expect reset_every_frame(edit plain) == (4_999_950_000, 100_001)
+  expect reset_every_frame(edit watched) == (4_999_950_000, 100_001)
+  watched.check()
+}
+
 // Each of these differs from the first in one way: its start, stride, size, generation or region.
 fn unlike_views<S: Scratch<Int>>(edit scratch: S) -> List<View> {
   left = scratch.carve("left", 0, 2)
