@@ -6,6 +6,11 @@
   the old and new views are equal there, though they differ on a `Watched`. The alternative is to
   count its carves. That would either make every view larger, or change which of its views a
   `Watched` with no name takes.
+- **May a List of views cost more than it did before buffers had names?** Cutting and using a view
+  on an `Unwatched` is as fast. But a view has to hold a name of any length, so it's 8 bytes larger,
+  and has to be dropped. A loop that does nothing but build and walk a List of views is 5% slower
+  with 1,000 of them, and 60% with 250,000. The alternative is to keep a `Literal`, which needs no
+  drop, but every importer would have to trust the package.
 
 ## Rules that must always hold
 1. Correct code is never refused, and reads exactly the values that it would get from a plain array.

@@ -63,28 +63,36 @@ A test shows only the first 2,000 bytes of each of those two parts, which is roo
 | On a view | |
 |-|-|
 | `slice(first, count)`, `strided(first, stride, count)` | Returns a part of the view, or fails with `BadView` if that doesn't fit. A stride may be negative or 0, and a strided view of no cells always fits. |
+| `==` | Two views are equal when they have the same buffer name, region, generation, start, stride and size. An `Unwatched` knows a region only by its cells, so there, carving them again gives an equal view. Faults and reports can be compared too. |
 
 | Only in tests | |
 |-|-|
-| `Watched<T>.run(size, code)` | Runs the code on a new watched buffer, and returns its result, or panics with the report if there was a fault. Put `expect` around it, since one inside would end the test before the report is shown. If the code swaps the buffer for another, only the one that's left there is checked. |
-| `Watched<T>.new(size)` | Makes a watched buffer, for a test that needs several or expects a fault. |
+| `Watched<T>.run(size, code)`, `Watched<T>.run(size, name: "front", code)` | Runs the code on a new watched buffer, and returns its result, or panics with the report if there was a fault. Put `expect` around it, since one inside would end the test before the report is shown. If the code swaps the buffer for another, only the one that's left there is checked. |
+| `Watched<T>.new(size)`, `Watched<T>.new(size, name: "front")` | Makes a watched buffer, for a test that needs several or expects a fault. |
 | `report()`, `check()` | Returns the `faults` and the `unread` writes, or fails with them if there was a fault. |
 | `inspect(cell)` | Returns a cell's owner, generation and last write. |
 
 A bad call fails with a `Fault`, and changes no cell, though a call on a whole view keeps what it did before the bad index. The buffer keeps the fault too, so catching it hides nothing. A write that's never read is listed, but isn't a fault. To forbid those, expect `scratch.report().unread.is_empty()`.
 
-Use a view with the buffer that made it. Another buffer whose regions were carved in the same order and places takes it for one of its own, whatever their names, and even if the first buffer has reset it.
+## Several buffers
+Use a view with the buffer that made it. To have that checked, give each watched buffer its own name. It then refuses every read, write, reset and release through a view from a buffer with a different name, and the fault says `the view is from buffer front` if that one is named. Having no name differs from having one. An empty name is no name, and an `Unwatched` has none.
+
+Values may be loaded from one buffer, and stored or used in another. A report's text writes a named buffer's region as `front/grid`, so an origin says which buffer it's in. In the report's data, the region's `name` is "grid", and its `buffer_name` is "front". A view has a `buffer_name` too.
+
+**Buffers with the same name, or with none, aren't told apart.** If their regions were carved in the same order and places, each takes the other's views for its own, whatever the regions' names, and even if the first buffer has reset them.
 
 ## What's proved
 These are proved for buffers of Int. The code is the same for other types, and one test uses Text. The claims on each call are in watched.stet and views.stet, and those on several calls are in proved.stet.
 
 **Correct code**
-- A carve of free cells, a slice or strided view that fits, and an access inside a view whose region hasn't been reset or released, are never refused, unless they use a value that's unwritten or stale. A cell is free until a carve that asks for it succeeds, and again once that region is released.
-- Over any run of calls on single cells and regions, each value that a `Watched` gives is the one that an `Unwatched` gives after the calls that were allowed. An `Unwatched` doesn't panic at a carve or an access that a `Watched` allows.
+- A carve of free cells, a slice or strided view that fits, and an access inside one of the buffer's own views whose region hasn't been reset or released, are never refused, unless they use a value that's unwritten or stale. A cell is free until a carve that asks for it succeeds, and again once that region is released.
+- Over any run of calls on single cells and regions, each value that a `Watched` gives is the one that an `Unwatched` gives after the calls that were allowed. An `Unwatched` doesn't panic at a carve, an access, a reset, a release or a step that a `Watched` allows. A reset doesn't panic on either, however many came before, until a count overflows an Int.
 
 **Mistakes**
 - Using a cell that's unwritten or stale, or a copy of one however many copies later, is a fault, which says which of the two it was. It names the read that found the cell, with its call and step, any write that was left there, the number of copies and the latest eight.
 - A view from before a reset or a release is refused by every later read, write, reset and release in that buffer.
+- A view has the name of the buffer that carved or reset it, and so does any view that's cut from it. A watched buffer with a different name refuses every read, write, reset and release through it, as a view from another buffer. That changes none of its cells, regions or unread writes.
+- Using a copy of an unwritten or stale cell is a fault whose origin has the name of that cell's buffer, however many buffers it has passed through.
 - A view's cells are all in the view that it was cut from, regions never overlap, and a write changes only the cell at its index.
 
 **Reports**
@@ -98,14 +106,14 @@ These are proved for buffers of Int. The code is the same for other types, and o
 - `get_all` returns the view's values, and is refused exactly when a `get` of one of them would be.
 
 ### What's only tested
-- **Against a slow model** (tests/model.tests), on generated runs and on copies between any two small views:
+- **Against a slow model** (tests/model.tests), on generated runs over one or three buffers, and on copies between any two small views:
   - which value or origin `copy_all` leaves in each cell, the order in which a call on a whole view works, and what it leaves if it's refused partway;
   - a fault's other details: which kind of stray or old view it was, the call's arguments, and the region and cell that it names;
   - the names of regions, and the owner that `inspect` gives.
-- **By examples:** all of a report's text, `Watched.run` and what a test shows of it (test/run_output.sh), the refusal's kind for another buffer's view, and on an `Unwatched`, `size`, the calls on whole views, that a reset doesn't panic, and the panic at leaving the array.
+- **By examples:** all of a report's text, with the buffers' names in it; `Watched.run`, the name that it gives its buffer, and what a test shows of it (test/run_output.sh); `==`, also from an importer (test/importer.sh); what a buffer does with a view from another that has the same name or none; and on an `Unwatched`, `size`, the calls on whole views, and the panic at leaving the array.
 
 ### What's checked at run time
 The proofs about a `Watched` cover calls that return. Apart from `run`, it's written to panic only if a count of calls, generations or copies overflows an Int, or if a view has a cell outside its region, which is checked on every access. An `Unwatched` checks each index against its array.
 
 ## Cost
-On a million Ints (bench/main.stet), an `Unwatched` is as fast as a List, and a `Watched` takes about 20 ns an access and 70 bytes a cell. A reset takes constant time. Every fault, region and unread write is kept for the report, so memory grows with those: a run with 5 million unread writes took 1 GB.
+On a million Ints (bench/main.stet), an `Unwatched` is as fast as a List, and a `Watched` takes about 20 ns an access and 70 bytes a cell. A reset takes constant time, and cutting a view allocates nothing. A view takes 64 bytes and shares its buffer's name, so it isn't `Plain`, and a List of views takes a pass to drop. Every fault, region and unread write is kept for the report, so memory grows with those: a run with 5 million unread writes took 1 GB.

@@ -138,7 +138,8 @@ pub unique type Watched<T: Copy + Owned> {
     }
   }
 
-// Makes a buffer whose cells are all unwritten, and in no region. An empty name is no name.
+// Makes a buffer whose cells are all unwritten, and in no region. It refuses the views of any
+// buffer with a different name, and its own goes in its reports. An empty name is no name.
 pub fn Watched.new(size: Size, name: Str = "") -> Watched<T> {
   claim if name == "" { result.name is none } else { result.name?.value == name }
   claim result.size() == size and result.has_room(0, size) and result.faults.is_empty()
@@ -400,7 +401,7 @@ pub fn Watched.check(self) fails Report {
 // any fault, caught or not, it panics with the report, because a test shows much more of a panic
 // than of a failure: the first 2,000 bytes about the faults, and as much about the unread writes.
 // Put `expect` around this call: an `expect` inside `code` would end the test at a fault, before
-// the report could be shown.
+// the report could be shown. `name` is the buffer's name, as in `new`.
 pub fn Watched.run<T: Copy + Owned, R: Owned, E>(
   size: Size,
   code: fn(edit Watched<T>) -> R fails E,
