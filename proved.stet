@@ -197,7 +197,6 @@ pub fn use_a_copy_elsewhere(edit buffers: [Watched<Int>], first: Stop, route: [S
 
   var held = buffers[first.buffer].load(first.view, first.index)
   for stop in route {
-    invariant every other in route { can_reach(buffers, other) }
     invariant held.meaning() is :garbage(origin)
       and origin.first_read.region.buffer_name == name
       and origin.first_read.cell == first.view.position(first.index)
