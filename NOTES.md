@@ -1,19 +1,11 @@
 # Notes
 
 ## Open questions about the spec
-- **Should `==` tell apart two regions of an `Unwatched` that have the same cells?** It keeps no
-  records, so it knows a region only by its start and size. If cells are released and carved again,
-  the old and new views are equal there, though they differ on a `Watched`. The alternative is to
-  count its carves. That would either make every view larger, or change which of its views a
-  `Watched` with no name takes.
-- **May a List of views cost more than it did before buffers had names?** Cutting and using a view
-  on an `Unwatched` is as fast. But a view has to hold a name of any length, so it's 8 bytes larger,
-  and has to be dropped. A loop that does nothing but build and walk a List of views is 5% slower
-  with 1,000 of them, and 60% with 250,000. The alternative is to keep a `Literal`, which needs no
-  drop, but every importer would have to trust the package.
+None.
 
 ## Rules that must always hold
-1. Correct code is never refused, and reads exactly the values that it would get from a plain array.
+1. Correct code is never refused, and reads exactly the values that it would get from a plain array,
+   so it reads the same on both kinds of buffer.
 2. I can copy a cell that's unwritten or stale, but using it, or any copy of it, is always reported
    with the cell and the named buffer that it first came from, however many buffers it has been in.
 3. A view from before its region was reset or released never works again.
@@ -23,17 +15,33 @@
 7. Code on an `Unwatched` doesn't pay for the checks, even if it cuts a view for every row.
 8. A view never reads or changes anything in a watched buffer whose name differs from that of the
    buffer that made it.
+9. A cell is read or written only through views of the innermost region that holds it, and no value
+   passes in or out when it's lent or given back. So a helper and its caller never damage or use
+   each other's values by mistake.
+10. Once a region is reset or released, no view of any region that was inside it ever works again.
+11. Code that makes no inner carve gets the answers and reports that it would if there were none.
+12. On a `Watched`, an access takes no longer at greater depth, and resetting a region with none
+    inside takes constant time.
 
 ## Other rules
 - A report names a writer by the step that the code last named, which is "start" at first, and by
-  the number of the call. Every carve, reset, release, get, set, load, store and use is counted.
+  the number of the call. Every carve, inner carve, reset, release, get, set, load, store and use is
+  counted.
 - Generations start at 1. Carving the same cells again makes a new region, even with the same name.
-- A value that was loaded or copied before its region was reset stays good.
+- A value that was loaded or copied before its region was reset, or its cell was lent, stays good.
 - A cell is stale, and not unwritten, if anything was ever written to it, even a copy of garbage.
 - An origin lists the latest 8 copies of its value, and counts the earlier ones.
 - A copy of an unwritten or stale cell is never listed as an unread write.
 - In a report's text, unread writes share a line if they have the same step and fate, and their
-  regions have the same name and start, whatever their generations.
+  regions have the same path and start, whatever their generations.
+- An unread write is listed with the first thing that made it stale. So one that an inner carve
+  discarded stays that way after a reset, and one that a reset discarded stays that way after a loan.
+- An inner region that was already released keeps that call as its release, whatever then happens to
+  the regions around it.
+- An inner carve needs a stride of 1 even in a view of one cell or none.
+- An empty inner region holds no cell, so it may start among cells that are lent. It's still inside
+  the region that it was carved from, and ends with it. If it's carved in an empty view that starts
+  outside that region, it starts at the region's nearest end.
 - A refused read doesn't count as a read. A `load` does, even if it's dropped. So if a value is
   written, copied and never used, the report lists the copy, and not the first write.
 - A call on a whole view that has nothing to read or write checks nothing, so it takes any view.
@@ -50,4 +58,6 @@
   that refused it has the same one.
 - The view that a reset returns is from the buffer that did the reset, so on an `Unwatched` it has
   no name, whoever made the old one.
-- An `Unwatched` checks only that it stays inside its array, and panics if it doesn't.
+- An `Unwatched` checks only that it stays inside its array, and panics if it doesn't. So its
+  inner carve takes any view, and treats the stride as 1.
+- An `Unwatched` knows a region only by its cells, so `==` doesn't tell apart two that have the same.
