@@ -14,11 +14,27 @@ pub data Region {
   size: Size,
   since: Stamp,
   buffer_name: Text? = none,
+  // The region that an inner one was carved from. It's shared, so a copy costs the same at any
+  // depth.
+  parent: Frozen<Region>? = none,
+}
+
+// Returns the names of the regions around this one, outermost first.
+pub fn Region.outer_names(self) -> List<Text> {
+  var names = List<Text>(), next = @parent
+  while next is some(outer) {
+    names.push(outer.name)
+    next = outer.parent
+  }
+
+  names.reverse()
+  names
 }
 
 // What a report's text calls the region.
 internal fn Region.full_name(self) -> Text {
-  if @buffer_name is some(buffer) { "{buffer}/{@name}" } else { @name }
+  path = if @parent is none { @name } else { "{@outer_names().join("/")}/{@name}" }
+  if @buffer_name is some(buffer) { "{buffer}/{path}" } else { path }
 }
 
 pub type Action = get | set | load | store
