@@ -81,9 +81,11 @@ internal fn Origin.problem(self) -> Problem {
   if @stale_write is none { :unwritten(self) } else { :stale_value(self) }
 }
 
-// A call as the code made it. A carve has its name, start and size, and an access has its index.
+// A call as the code made it. A carve has its name, start and size, an inner carve has its name,
+// first index and size, and an access has its index.
 pub type Call =
   | carve(Text, Int, Int)
+  | carve_inner(View, Text, Int, Int)
   | access(Action, View, Int)
   | use
   | reset(View)
@@ -99,6 +101,7 @@ pub type Problem =
   | outside_view         // The index is outside the view, though the cell is in the same region.
   | unowned              // The index is outside the view, and the cell is in no region.
   | outside_buffer
+  | strided_view  // An inner carve was given a view whose stride isn't 1.
 
 // A call that was refused. `region` is the view's region as it was at that moment, and `cell` is
 // the cell that the call would have touched.
@@ -126,7 +129,7 @@ Fault is Shown {
   fn text(self) -> Text {
     var lines: List<Text> = ["{@stamp}: {@call_text()} {@problem_text()}"]
     if @region is some(region) { lines.push("region: {region}, since {region.since}") }
-    if @call is :access(_, view, _) | :reset(view) | :release(view) {
+    if @call is :carve_inner(view, _, _, _) | :access(_, view, _) | :reset(view) | :release(view) {
       if @problem is :stale_view {
         lines.push("the view is from generation {view.generation()}")
       }
@@ -151,6 +154,10 @@ Fault is Shown {
 fn Fault.call_text(self) -> Text {
   match @call {
     :carve(name, start, size) => "carve of {name} ({size.with_noun("cell", "cells")} from {start})"
+    :carve_inner(view, name, first, size) => {
+      cells = size.with_noun("cell", "cells")
+      "carve of {name} ({cells} from index {first}) in a view of size {view.size}"
+    }
     :access(action, view, index) => "{action.name} at index {index} of a view of size {view.size}"
     :use => "use"
     :reset(_) => "reset"
@@ -169,6 +176,7 @@ fn Fault.problem_text(self) -> Text {
     :outside_view => "strays out of the view"
     :unowned => "strays out of its region"
     :outside_buffer => "doesn't fit in the buffer"
+    :strided_view => "needs a view with a stride of 1"
   }
 }
 

@@ -39,6 +39,7 @@ pub trait Scratch<T: Copy + Owned> {
   size(self) -> Size
   step(edit self, name: Str)
   carve(edit self, name: Str, start: Int, size: Int) -> View fails Self.Failure
+  carve_inner(edit self, view: View, name: Str, first: Int, size: Int) -> View fails Self.Failure
   reset(edit self, view: View) -> View fails Self.Failure
   release(edit self, view: View) fails Self.Failure
   get(edit self, view: View, index: Int) -> T fails Self.Failure

@@ -25,6 +25,12 @@ pub Unwatched<T> is Scratch<T> {
     views.whole(none, Lease { region_id: 0, generation: 1, start, size })
   }
 
+  fn carve_inner(edit self, view: View, name: Str, first: Int, size: Int) -> View fails nothing {
+    claim result.buffer_name is none
+
+    @carve(name, view.carving_start() + first, size)
+  }
+
   fn reset(edit self, view: View) -> View fails nothing {
     claim result.buffer_name is none
 

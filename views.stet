@@ -87,6 +87,14 @@ pub fn View.generation(self) -> Int { @lease.generation }
 
 pub fn View.has(self, index: Int) -> Bool { 0 <= index < @size }
 
+internal fn View.has_unit_stride(self) -> Bool { @stride == 1 }
+
+// Returns the cell that an inner carve counts from. An empty view may start anywhere, but a region
+// that's carved in it has to be inside the view's own, so there it's that region's nearest end.
+internal fn View.carving_start(self) -> Int {
+  @start.clamp(@lease.start, @lease.start + @lease.size)
+}
+
 // The same as `cell`, for an index that's known to lead into the buffer.
 internal fn View.plain_cell(self, index: Int) -> Int { @start + @stride * index }
 

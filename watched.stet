@@ -30,7 +30,7 @@ type Slot { region: Frozen<Region>, released: Stamp? = none }
 pub unique type Watched<T: Copy + Owned> {
   pub readonly name: Frozen<Text>?,
   entries: List<Entry<T>?>,
-  owners: List<Size?>,  // For each cell, a position in `slots`.
+  owners: List<Size?>,  // For each cell, the position in `slots` of its innermost region.
   slots: List<Slot>,
   now: Stamp,
   pub readonly faults: List<Fault>,
@@ -194,20 +194,24 @@ pub Watched<T> is Scratch<T> {
       fail @record(:neighbor, :carve(name, start, size), none, start + offset)
     }
 
-    region_id = @slots.size
-    @slots.push(Slot {
-      region: Frozen.of(Region {
-        name,
-        generation: 1,
-        start,
-        size,
-        since: @now,
-        buffer_name: @name?.value,
-      }),
-    })
+    @add_region(name, start, size, none)
+  }
 
-    @owners[start..start + size].fill(region_id)
-    views.whole(@name, Lease { region_id, generation: 1, start, size })
+  // Lends `size` cells of a view, from index `first` on, to a new region inside the view's own, and
+  // returns a view of all of it. Their values become stale, and no outer view reaches them.
+  fn carve_inner(edit self, view: View, name: Str, first: Int, size: Int) -> View fails Fault {
+    @now.number += 1
+    if @carving_problem(view, first, size) is some(problem) {
+      fail @record(problem, :carve_inner(view, name, first, size), view, none)
+    }
+
+    parent_id = view.lease.region_id
+    start = view.carving_start() + first
+    if @owners[start..start + size].find_where(owner => owner != parent_id) is some(offset) {
+      fail @record(:neighbor, :carve_inner(view, name, first, size), view, start + offset)
+    }
+
+    @add_region(name, start, size, parent_id)
   }
 
   // Begins a new generation of the view's whole region, and returns a view of all of it. Its older
@@ -426,6 +430,23 @@ fn Watched.panic_on_fault(self) {
   }
 }
 
+fn Watched.add_region(edit self, name: Str, start: Size, size: Size, parent_id: Size?) -> View {
+  region_id = @slots.size
+  region = Region {
+    name,
+    generation: 1,
+    start,
+    size,
+    since: @now,
+    buffer_name: @name?.value,
+    parent: parent_id.map(id => @slots[id].region),
+  }
+
+  @slots.push(Slot { region: Frozen.of(region) })
+  @owners[start..start + size].fill(region_id)
+  views.whole(@name, Lease { region_id, generation: 1, start, size })
+}
+
 // Counts a read or a write, and checks that it may go ahead.
 fn Watched.begin(edit self, action: Action, view: View, index: Int) -> Access fails Fault {
   @now.number += 1
@@ -463,12 +484,19 @@ fn Watched.put(edit self, take write: Access, take content: Content<T>) {
 
 fn Watched.access_problem(self, view: View, index: Int) -> Problem? {
   if @view_problem(view) is some(problem) { return problem }
-  if view.has(index) { return none }
 
   cell = view.cell(index) else return :outside_buffer
   if not 0 <= cell < @size() { return :outside_buffer }
   owner = @owners[cell] else return :unowned
-  if owner == view.lease.region_id { :outside_view } else { :neighbor }
+  if owner != view.lease.region_id { return :neighbor }
+  if view.has(index) { none } else { :outside_view }
+}
+
+fn Watched.carving_problem(self, view: View, first: Int, size: Int) -> Problem? {
+  if @view_problem(view) is some(problem) { return problem }
+  if not view.has_unit_stride() { return :strided_view }
+  _ = view.slice(first, size) catch _ { return :outside_view }
+  none
 }
 
 fn Watched.view_problem(self, view: View) -> Problem? {

@@ -119,3 +119,12 @@ test "code that reverses or splits its input also works when there's none" {
   expect channels(edit plain, []) == ([], [])
   expect Watched<Int>.run(4, (edit scratch) => channels(edit scratch, [])) == ([], [])
 }
+
+test "a plain array panics at an inner region that leaves it" {
+  sim.allow_panics(1)
+  (first, size) = each((-2, 1), (0, -1), (2, 2), (4, 0), (Int.max_value(), 1))
+  expect tasks.isolated(() => {
+    var plain = Unwatched<Int>.new(4, 0)
+    _ = plain.carve_inner(plain.carve("pair", 1, 2), "bad", first, size)
+  }) fails tasks.StopReport { .. }
+}
