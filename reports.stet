@@ -6,6 +6,7 @@ import ./faults { Access, Fault, Stamp }
 pub type Fate =
   | overwritten(Stamp)  // Another write replaced it, at this moment.
   | discarded           // Its region was reset or released.
+  | lent                // An inner carve lent its cell to another region.
   | pending             // It's still in its cell.
 
 pub data UnreadWrite { write: Access, fate: Fate }
@@ -68,6 +69,7 @@ fn Fate.wording(self) -> Text {
   match self {
     :overwritten(stamp) => "overwritten in step \"{stamp.step.value}\""
     :discarded => "discarded by a reset or a release"
+    :lent => "discarded by an inner carve"
     :pending => "still in the buffer"
   }
 }

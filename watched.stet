@@ -13,17 +13,39 @@ type Content<T: Copy + Owned> = value(T) | garbage(Frozen<Origin>)
 // A cell's content on its way to another cell, as in a swap. Only `use` gives its value.
 pub type Held<T: Copy + Owned> { content: Content<T> }
 
-// The last thing that was written to a cell.
-type Entry<T: Copy + Owned> { content: Content<T>, write: Access, was_read: Bool = false }
+// A cell's passing between a region and one inside it.
+type Handover = lent | given_back
 
-// Whether it was written in this generation of the region that now owns its cell.
-fn Entry.is_from(self, region: Region) -> Bool { @write.stamp.number > region.since.number }
+// The last thing that was written to a cell.
+type Entry<T: Copy + Owned> {
+  content: Content<T>,
+  write: Access,
+  was_read: Bool = false,
+  handover: Handover? = none,  // It's stale for good, even if the same owner gets the cell again.
+}
+
+// Whether it was written in this generation of the region that now owns its cell, and since that
+// region last got the cell.
+fn Entry.is_from(self, region: Region) -> Bool {
+  @handover is none and @write.stamp.number > region.since.number
+}
+
+fn Entry.stale_fate(self) -> Fate {
+  if @handover is :lent { :lent } else { :discarded }
+}
+
+// Makes stale whatever the outer region could otherwise take for its own.
+fn hand_over<T: Copy + Owned>(edit entries: [Entry<T>?], outer: Region, handover: Handover) {
+  for edit last in entries {
+    if edit last is some(entry) and entry.is_from(outer) { entry.handover = handover }
+  }
+}
 
 // A copy of garbage doesn't count, since nothing of worth is lost with it.
 fn Entry.is_unread(self) -> Bool { not @was_read and @content is :value(_) }
 
 // A region keeps its slot for good, so that no later region can be mistaken for it.
-type Slot { region: Frozen<Region>, released: Stamp? = none }
+type Slot { region: Frozen<Region>, parent_id: Size?, released: Stamp? = none }
 
 // It's unique because a copy would have a separate history, in which an old view could still work
 // and a fault could be missing.
@@ -211,6 +233,7 @@ pub Watched<T> is Scratch<T> {
       fail @record(:neighbor, :carve_inner(view, name, first, size), view, start + offset)
     }
 
+    hand_over(edit @entries[start..start + size], @slots[parent_id].region, :lent)
     @add_region(name, start, size, parent_id)
   }
 
@@ -235,6 +258,7 @@ pub Watched<T> is Scratch<T> {
   }
 
   // Ends the view's whole region, so that its cells can be carved again. Its views stop working.
+  // An inner region's cells go back to the region that it was carved from, with their values stale.
   fn release(edit self, view: View) fails Fault {
     claim succeeds == (old self).is_live(view)
     claim if succeeds { @ends_only_region_of(view, old self) } else { @keeps_views(old self) }
@@ -246,9 +270,7 @@ pub Watched<T> is Scratch<T> {
     @now.number += 1
     if @view_problem(view) is some(problem) { fail @record(problem, :release(view), view, none) }
 
-    lease = view.lease
-    @slots[lease.region_id].released = @now
-    @owners[lease.start..lease.start + lease.size].fill(none)
+    @remove_region(view.lease.region_id)
   }
 
   // Reads a value in order to use it.
@@ -383,7 +405,7 @@ pub fn Watched.report(self) -> Report {
       is_current = @owners[cell] is some(region_id) and entry.is_from(@slots[region_id].region)
       unread.push(UnreadWrite {
         write: entry.write,
-        fate: if is_current { :pending } else { :discarded },
+        fate: if is_current { :pending } else { entry.stale_fate() },
       })
     }
   }
@@ -442,9 +464,21 @@ fn Watched.add_region(edit self, name: Str, start: Size, size: Size, parent_id: 
     parent: parent_id.map(id => @slots[id].region),
   }
 
-  @slots.push(Slot { region: Frozen.of(region) })
+  @slots.push(Slot { region: Frozen.of(region), parent_id })
   @owners[start..start + size].fill(region_id)
   views.whole(@name, Lease { region_id, generation: 1, start, size })
+}
+
+fn Watched.remove_region(edit self, region_id: Size) {
+  start = @slots[region_id].region.start
+  end = start + @slots[region_id].region.size
+  parent_id = @slots[region_id].parent_id
+  if parent_id is some(id) {
+    hand_over(edit @entries[start..end], @slots[id].region, :given_back)
+  }
+
+  @slots[region_id].released = @now
+  @owners[start..end].fill(parent_id)
 }
 
 // Counts a read or a write, and checks that it may go ahead.
@@ -475,7 +509,12 @@ fn Watched.put(edit self, take write: Access, take content: Content<T>) {
 
   cell = write.cell
   if @entries[cell] is some(entry) and entry.is_unread() {
-    fate: Fate = if entry.is_from(write.region) { :overwritten(write.stamp) } else { :discarded }
+    fate: Fate = if entry.is_from(write.region) {
+      :overwritten(write.stamp)
+    } else {
+      entry.stale_fate()
+    }
+
     @replaced.push(UnreadWrite { write: entry.write, fate })
   }
 

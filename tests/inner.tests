@@ -11,6 +11,10 @@ fn first_lines(scratch: Watched<Int>) -> Text {
   scratch.faults.map(fault => Text("{fault}".cut('\n').0)).join("\n")
 }
 
+fn unread_lines(scratch: Watched<Int>) -> Text {
+  "{scratch.report()}".lines().filter(line => line.starts_with("step ")).join("\n")
+}
+
 fn has_line(fault: Fault, line: Str) -> Bool { "{fault}".lines().has("  {line}") }
 
 test "a lent cell is only reached through the inner region, and the rest only through the outer" {
@@ -92,4 +96,117 @@ test "on both buffers, an empty view takes an empty inner carve wherever it star
   var watched = Watched<Int>.new(8), plain = Unwatched<Int>.new(8, 0)
   expect start_of_empty(edit watched, first) == start
   expect start_of_empty(edit plain, first) == start
+}
+
+test "no value passes into an inner region, or out of it" {
+  var (scratch, work) = with_work()
+  scratch.set(work, 2, 1)
+  scratch.set(work, 3, 2)
+  left = scratch.carve_inner(work, "left", 2, 3)
+  expect scratch.get(left, 0) fails Fault { problem: :stale_value(_), .. }
+  expect has_line(
+    scratch.faults[0],
+    `left over from: set work[2] (cell 2, generation 1), call 2 in step "start"`,
+  )
+
+  scratch.set(left, 2, 5)
+  scratch.release(left)
+  expect scratch.get(work, 3) fails Fault { problem: :stale_value(_), .. }
+  expect scratch.get(work, 4) fails Fault { problem: :stale_value(_), .. }
+  scratch.set(work, 4, 6)
+  expect scratch.get(work, 4) == 6
+
+  expect scratch.faults.size == 3
+  expect unread_lines(scratch) == """
+    step "start": 2 writes to work[2, 3] (region at cell 0), discarded by an inner carve
+    step "start": 1 write to work/left[2] (region at cell 2), discarded by a reset or a release
+    """
+}
+
+test "a value that was loaded or copied elsewhere outlasts a loan" {
+  var (scratch, work) = with_work()
+  scratch.set(work, 2, 1)
+  held = scratch.load(work, 2)
+  left = scratch.carve_inner(work, "left", 2, 3)
+  scratch.store(left, 1, held)
+  scratch.copy_all(left.slice(1, 1), work)
+  scratch.release(left)
+  expect scratch.use(held) == 1 and scratch.get(work, 0) == 1
+}
+
+test "an unread write is listed with the first thing that made it stale" {
+  var (scratch, first) = with_work()
+  scratch.set(first, 0, 1)
+  second = scratch.reset(first)
+  scratch.set(second, 1, 2)
+  left = scratch.carve_inner(second, "left", 0, 3)
+  scratch.set(left, 2, 3)
+  scratch.release(scratch.reset(left))
+  expect scratch.get(second, 2) fails Fault { problem: :stale_value(_), .. }
+
+  scratch.release(scratch.carve_inner(second, "right", 0, 3))
+  third = scratch.reset(second)
+  if each(false, true) { scratch.fill(third, 4) }
+  expect scratch.report().unread[..3].map(unread => unread.fate) == [:discarded, :lent, :discarded]
+}
+
+// Sorts the items, with as much workspace. Each merge's "right" begins `overlap` cells too early.
+fn merge_sort<S: Scratch<Int>>(edit scratch: S, items: View, work: View, overlap: Int) {
+  if items.size < 2 { return }
+  low = items.slice(0, items.size / 2)
+  high = items.slice(low.size, items.size - low.size)
+  merge_sort(edit scratch, low, work, overlap)
+  merge_sort(edit scratch, high, work, overlap)
+
+  left = scratch.carve_inner(work, "left", 0, low.size)
+  right = scratch.carve_inner(work, "right", low.size - overlap, high.size)
+  scratch.copy_all(low, left)
+  scratch.copy_all(high, right)
+  var left_at = 0, right_at = 0
+  for index in 0..items.size {
+    is_left_next = right_at == right.size
+      or left_at < left.size and scratch.get(left, left_at) <= scratch.get(right, right_at)
+    if is_left_next {
+      scratch.set(items, index, scratch.get(left, left_at))
+      left_at += 1
+    } else {
+      scratch.set(items, index, scratch.get(right, right_at))
+      right_at += 1
+    }
+  }
+
+  scratch.release(left)
+  scratch.release(right)
+}
+
+fn sorted_in<S: Scratch<Int>>(edit scratch: S, values: [Int], overlap: Int = 0) -> List<Int> {
+  items = scratch.carve("items", 0, values.size)
+  work = scratch.carve("work", values.size, values.size)
+  scratch.set_all(items, values)
+  merge_sort(edit scratch, items, work, overlap)
+  scratch.get_all(items)
+}
+
+fn expect_clean_sort(values: [Int], sorted: [Int]) {
+  var watched = Watched<Int>.new(2 * values.size), plain = Unwatched<Int>.new(2 * values.size, 0)
+  expect sorted_in(edit plain, values) == sorted and sorted_in(edit watched, values) == sorted
+  expect "{watched.report()}" == "0 faults\n0 writes were never read"
+}
+
+test "a merge sort with inner temporaries works on both buffers" {
+  expect_clean_sort([5, 3, 8, 1, 7, 2, 6, 4], [1, 2, 3, 4, 5, 6, 7, 8])
+}
+
+test "a merge sort of 65,536 items takes under 10 seconds" {
+  set_time_limit(10s)
+  sorted = List.filled_by(65_536, index => Int(index))
+  expect_clean_sort(sorted.reversed(), sorted)
+}
+
+test "a merge sort whose temporaries overlap is stopped at its first merge" {
+  var scratch = Watched<Int>.new(16)
+  expect sorted_in(edit scratch, [5, 3, 8, 1, 7, 2, 6, 4], overlap: 1) fails Fault { .. }
+  expect first_lines(scratch) == """
+    call 12 in step "start": carve of right (1 cell from index 0) in a view of size 8 strays into another region
+    """
 }
