@@ -45,7 +45,12 @@ fn hand_over<T: Copy + Owned>(edit entries: [Entry<T>?], outer: Region, handover
 fn Entry.is_unread(self) -> Bool { not @was_read and @content is :value(_) }
 
 // A region keeps its slot for good, so that no later region can be mistaken for it.
-type Slot { region: Frozen<Region>, parent_id: Size?, released: Stamp? = none }
+type Slot {
+  region: Frozen<Region>,
+  parent_id: Size?,
+  child_ids: Set<Size> = Set(),  // The regions that were carved from it, and aren't released.
+  released: Stamp? = none,
+}
 
 // It's unique because a copy would have a separate history, in which an old view could still work
 // and a fault could be missing.
@@ -238,7 +243,8 @@ pub Watched<T> is Scratch<T> {
   }
 
   // Begins a new generation of the view's whole region, and returns a view of all of it. Its older
-  // views stop working, and its values become stale. This doesn't visit the cells, however many.
+  // views stop working, its values become stale, and every region inside it is released. Apart from
+  // those regions' cells, this doesn't visit any, however many there are.
   fn reset(edit self, view: View) -> View fails Fault {
     claim succeeds == (old self).is_live(view)
     claim if succeeds { @is_live(result) and result.is_whole_region_of(view) }
@@ -250,6 +256,7 @@ pub Watched<T> is Scratch<T> {
     @now.number += 1
     if @view_problem(view) is some(problem) { fail @record(problem, :reset(view), view, none) }
 
+    @remove_regions_inside(view.lease.region_id)
     edit slot = @slots[view.lease.region_id]
     var generation = slot.region.generation
     generation += 1
@@ -257,8 +264,8 @@ pub Watched<T> is Scratch<T> {
     views.whole(@name, Lease { ..view.lease, generation })
   }
 
-  // Ends the view's whole region, so that its cells can be carved again. Its views stop working.
-  // An inner region's cells go back to the region that it was carved from, with their values stale.
+  // Ends the view's whole region and every region inside it, so that its cells can be carved again.
+  // Their views stop working. An inner region's cells go back to the one that it was carved from.
   fn release(edit self, view: View) fails Fault {
     claim succeeds == (old self).is_live(view)
     claim if succeeds { @ends_only_region_of(view, old self) } else { @keeps_views(old self) }
@@ -270,6 +277,7 @@ pub Watched<T> is Scratch<T> {
     @now.number += 1
     if @view_problem(view) is some(problem) { fail @record(problem, :release(view), view, none) }
 
+    @remove_regions_inside(view.lease.region_id)
     @remove_region(view.lease.region_id)
   }
 
@@ -465,20 +473,36 @@ fn Watched.add_region(edit self, name: Str, start: Size, size: Size, parent_id: 
   }
 
   @slots.push(Slot { region: Frozen.of(region), parent_id })
+  if parent_id is some(id) { @slots[id].child_ids.add(region_id) }
   @owners[start..start + size].fill(region_id)
   views.whole(@name, Lease { region_id, generation: 1, start, size })
 }
 
+// Releases a region that has none inside it.
 fn Watched.remove_region(edit self, region_id: Size) {
   start = @slots[region_id].region.start
   end = start + @slots[region_id].region.size
   parent_id = @slots[region_id].parent_id
   if parent_id is some(id) {
     hand_over(edit @entries[start..end], @slots[id].region, :given_back)
+    @slots[id].child_ids.swap_remove(region_id)
   }
 
   @slots[region_id].released = @now
   @owners[start..end].fill(parent_id)
+}
+
+// Releases them from the innermost outward. It's a loop, since regions may nest to any depth.
+fn Watched.remove_regions_inside(edit self, outer_id: Size) {
+  var id = outer_id
+  while id != outer_id or not @slots[id].child_ids.is_empty() {
+    if @slots[id].child_ids.is_empty() {
+      @remove_region(id)
+      id = @slots[id].parent_id else panic("a region that's inside another has a parent")
+    } else {
+      id = @slots[id].child_ids.key_at(0)
+    }
+  }
 }
 
 // Counts a read or a write, and checks that it may go ahead.

@@ -150,6 +150,128 @@ test "an unread write is listed with the first thing that made it stale" {
   expect scratch.report().unread[..3].map(unread => unread.fate) == [:discarded, :lent, :discarded]
 }
 
+test "resetting an inner region releases those inside it, and leaves the rest as they are" {
+  var (scratch, work) = with_work()
+  left = scratch.carve_inner(work, "left", 0, 4)
+  right = scratch.carve_inner(work, "right", 4, 3)
+  deep = scratch.carve_inner(left, "deep", 1, 2)
+  scratch.set(work, 7, 1)
+  scratch.set(right, 0, 2)
+  scratch.set(deep, 0, 3)
+  fresh = scratch.reset(left)
+
+  expect scratch.get(deep, 0) fails _
+  expect first_lines(scratch)
+    .ends_with(`goes through a view whose region was released by call 8 in step "start"`)
+  expect has_line(scratch.faults[0], "cell 1 belongs to work/left (generation 2, 4 cells from 0)")
+  expect scratch.get(work, 7) == 1 and scratch.get(right, 0) == 2
+  scratch.set(fresh, 1, 4)
+  expect scratch.get(fresh, 1) == 4
+  expect unread_lines(scratch)
+    == `step "start": 1 write to work/left/deep[0] (region at cell 1), discarded by a reset or a release`
+}
+
+// For each fault, the number of the call that released its view's region.
+fn releases(scratch: Watched<Int>) -> List<Int> {
+  scratch.faults.map(fault => if fault.problem is :released(stamp) { stamp.number } else { 0 })
+}
+
+test "the views of regions that were inside never work again, even after the same carves" {
+  var (scratch, work) = with_work()
+  old_left = scratch.carve_inner(work, "left", 0, 4)
+  old_deep = scratch.carve_inner(old_left, "deep", 1, 2)
+  fresh = scratch.reset(work)
+  deep = scratch.carve_inner(scratch.carve_inner(fresh, "left", 0, 4), "deep", 1, 2)
+
+  expect scratch.set(old_deep, 0, 1) fails _
+  expect scratch.release(old_left) fails _
+  expect scratch.carve_inner(old_left, "deep", 1, 2) fails _
+  scratch.set(deep, 0, 1)
+  scratch.release(fresh)
+  expect scratch.get(deep, 0) fails _
+  expect scratch.get(old_deep, 0) fails _
+  expect releases(scratch) == [4, 4, 4, 11, 4]
+  expect scratch.carve("all", 0, 8).size == 8
+}
+
+test "an empty inner region ends with the one that it was carved from, and not with a neighbor" {
+  var (scratch, work) = with_work()
+  left = scratch.carve_inner(work, "left", 2, 3)
+  empty = scratch.carve_inner(work, "empty", 3, 0)
+  scratch.release(left)
+  inside = scratch.carve_inner(empty, "inside", 0, 0)
+  if each(false, true) { scratch.release(work) } else { _ = scratch.reset(work) }
+
+  expect scratch.reset(empty) fails _
+  expect scratch.reset(inside) fails _
+  expect releases(scratch) == [6, 6]
+}
+
+test "an origin names an inner region by its path, and its data has each name" {
+  var (scratch, work) = with_work("front")
+  left = scratch.carve_inner(work, "left", 2, 4)
+  deep = scratch.carve_inner(left, "deep", 1, 2)
+  scratch.store(work, 0, scratch.load(deep, 1))
+  scratch.release(left)
+
+  expect scratch.get(work, 0) fails _
+  expect has_line(
+    scratch.faults[0],
+    `origin: load front/work/left/deep[1] (cell 4, generation 1), call 4 in step "start"`,
+  )
+  expect scratch.faults[0].problem is :unwritten(origin)
+    and origin.first_read.region.name == "deep"
+    and origin.first_read.region.outer_names() == ["work", "left"]
+    and origin.first_read.region.buffer_name == "front"
+}
+
+test "regions nest to any depth" {
+  depth = each(1_000, 200_000)
+  var (scratch, work) = with_work(), views = [work].list()
+  for level in 0..depth { views.push(scratch.carve_inner(views[level], "inner", 0, 8)) }
+
+  innermost = views[depth]
+  scratch.set(innermost, 7, 9)
+  expect scratch.get(innermost, 7) == 9
+  expect scratch.get(work, 7) fails Fault { problem: :neighbor, .. }
+  expect scratch.get(views[500], 7) fails Fault { problem: :neighbor, .. }
+  expect has_line(
+    scratch.faults[0],
+    "cell 7 belongs to work{"/inner".repeat(depth)} (generation 1, 8 cells from 0)",
+  )
+
+  scratch.release(views[1])
+  expect scratch.get(innermost, 7) fails _
+  expect releases(scratch).last() == depth + 6
+  expect scratch.get(work, 7) fails Fault { problem: :stale_value(_), .. }
+}
+
+// These would run past the time limit if a call took longer for each region or cell.
+
+test "an access takes no longer at a great depth, even if it's refused" {
+  var (scratch, view) = with_work()
+  for _ in 0..100_000 { view = scratch.carve_inner(view, "inner", 0, 8) }
+  for round in 0..100_000 {
+    scratch.set(view, 7, round)
+    expect scratch.get(view, 7) == round
+    _ = scratch.get(view, 0) catch _ { 0 }
+  }
+
+  expect scratch.faults.size == 100_000
+}
+
+test "a reset visits neither the cells that aren't lent, nor the regions that are gone" {
+  var scratch = Watched<Int>.new(500_000), work = scratch.carve("work", 0, 500_000)
+  cells = List.filled_by(100_000, index => scratch.carve_inner(work, "cell", index, 1))
+  for cell in cells[..50_000] { scratch.release(cell) }
+  for round in 0..200_000 {
+    work = scratch.reset(work)
+    if round % 2 == 0 { _ = scratch.carve_inner(work, "cell", round, 1) }
+  }
+
+  expect scratch.faults.is_empty() and work.generation() == 200_001
+}
+
 // Sorts the items, with as much workspace. Each merge's "right" begins `overlap` cells too early.
 fn merge_sort<S: Scratch<Int>>(edit scratch: S, items: View, work: View, overlap: Int) {
   if items.size < 2 { return }
