@@ -14,9 +14,15 @@ pub data Region {
   size: Size,
   since: Stamp,
   buffer_name: Text? = none,
-  // The region that an inner one was carved from. It's shared, so a copy costs the same at any
-  // depth.
-  parent: Frozen<Region>? = none,
+  parent: Frozen<OuterRegion>? = none,  // The one that an inner region was carved from.
+}
+
+// A region that's around another. These are shared, so a Region is as cheap to copy at any depth.
+// It isn't a Region itself, because a recursive type is slower to drop, and each access drops one.
+pub data OuterRegion { name: Text, parent: Frozen<OuterRegion>? }
+
+internal fn Region.as_parent(self) -> Frozen<OuterRegion> {
+  Frozen.of(OuterRegion { name: @name, parent: @parent })
 }
 
 // Returns the names of the regions around this one, outermost first.

@@ -1,13 +1,12 @@
 // The innermost of some regions, each of which is inside the one before.
 fn nested(buffer_name: Text?, names: [Text]) -> Region {
   since = Stamp { number: 1, step: Frozen.of(Text("start")) }
-  var parent: Frozen<Region>? = none
-  for name in names {
-    parent =
-      Frozen.of(Region { name, generation: 1, start: 0, size: 1, since, buffer_name, parent })
+  var region = Region { name: names[0], generation: 1, start: 0, size: 1, since, buffer_name }
+  for name in names[1..] {
+    region = Region { ..region, name, parent: region.as_parent() }
   }
 
-  parent?.value else panic("there's at least one name")
+  region
 }
 
 test "a region has its own name, and those of the regions around it" {

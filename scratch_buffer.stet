@@ -23,6 +23,7 @@ pub type Call = faults.Call
 pub type CellRecord = faults.CellRecord
 pub type Fault = faults.Fault
 pub type Origin = faults.Origin
+pub type OuterRegion = faults.OuterRegion
 pub type Problem = faults.Problem
 pub type Region = faults.Region
 pub type Stamp = faults.Stamp

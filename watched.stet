@@ -469,7 +469,7 @@ fn Watched.add_region(edit self, name: Str, start: Size, size: Size, parent_id: 
     size,
     since: @now,
     buffer_name: @name?.value,
-    parent: parent_id.map(id => @slots[id].region),
+    parent: parent_id.map(id => @slots[id].region.as_parent()),
   }
 
   @slots.push(Slot { region: Frozen.of(region), parent_id })
