@@ -3,7 +3,7 @@
 // number: a view is a list of cells, and a reset visits every view and cell that it affects.
 import random
 import scratch_buffer { Access, Action, Call, CellRecord, Fate, Fault, Held, Origin, Problem }
-import scratch_buffer { Region, Scratch, Stamp, UnreadWrite, View, Watched }
+import scratch_buffer { OuterRegion, Region, Scratch, Stamp, UnreadWrite, View, Watched }
 
 const buffer_size = 8
 
@@ -20,6 +20,7 @@ type Step =
   | name
   | switch(Buffer)  // The next steps go to this buffer, with the views and held values so far.
   | carve(Small, Small)
+  | carve_inner(Pick, Small, Small)
   | cut(Pick, Small, Stride, Small)
   | reset(Pick)
   | release(Pick)
@@ -37,9 +38,10 @@ type Step =
 type Meaning = good(Int) | garbage(Access, Access?, List<Access>)
 type Outcome = done | value(Int) | values(List<Int>) | refused(Fault)
 
-data ModelRegion { current: Region, released: Stamp? = none }
+// `around` has every region that it's inside, outermost first.
+data ModelRegion { current: Region, around: List<Int> = [], released: Stamp? = none }
 
-// `first` and `stride` are only for saying where a stray index leads.
+// `first` and `stride` are for what `cells` can't say, such as where a stray index leads.
 data ModelView {
   real: View,
   buffer_name: Text?,
@@ -59,12 +61,7 @@ fn nearest(n: i128) -> Int {
 }
 
 // `meaning` is none until it's written in this generation. `write` is a position in `writes`.
-data ModelCell {
-  owner: Int? = none,
-  meaning: Meaning? = none,
-  last_write: Access? = none,
-  write: Int? = none,
-}
+data ModelCell { meaning: Meaning? = none, last_write: Access? = none, write: Int? = none }
 
 data ModelWrite { write: Access, was_read: Bool = false, fate: Fate = :pending }
 
@@ -80,7 +77,16 @@ data Model {
 }
 
 fn Model.cells_of(self, region: Int) -> List<Int> {
-  List.filled_by(buffer_size, cell => Int(cell)).filter(cell => @cells[cell].owner == region)
+  current = @regions[region].current
+  List.filled_by(current.size, index => current.start + index)
+}
+
+// The innermost region that holds the cell.
+fn Model.owner(self, cell: Int) -> Int? {
+  List
+    .filled_by(@regions.size, region => Int(region))
+    .filter(region => @regions[region].released is none and @cells_of(region).has(cell))
+    .max_by(region => @regions[region].around.size)
 }
 
 fn Model.add_whole_view(edit self, real: View, region: Int) {
@@ -99,7 +105,7 @@ fn Model.inspect(self, cell: Int) -> CellRecord? {
   state = try @cells.get(cell)
   CellRecord {
     cell,
-    owner: state.owner.map(region => @regions[region].current),
+    owner: @owner(cell).map(region => @regions[region].current),
     last_write: state.last_write,
   }
 }
@@ -139,26 +145,63 @@ fn Model.carve(edit self, name: Text, start: Int, size: Int) -> Int fails Fault 
   }
 
   for cell in start..start + size {
-    if @cells[cell].owner is not none { fail @refuse(:neighbor, call, none, cell) }
+    if @owner(cell) is not none { fail @refuse(:neighbor, call, none, cell) }
   }
 
-  for cell in start..start + size { @cells[cell].owner = @regions.size }
   current = Region { name, generation: 1, start, size, since: @now, buffer_name: @name }
   @regions.push(ModelRegion { current })
   @regions.size - 1
 }
 
-fn Model.end(edit self, region: Int) {
-  for edit view in @views {
-    if view.buffer_name == @name and view.region == region { view.is_alive = false }
+// Returns the position of the new region.
+fn Model.carve_inner(edit self, view: ModelView, name: Text, first: Int, size: Int) -> Int
+    fails Fault {
+  call = Call.carve_inner(view.real, name, first, size)
+  @enter(call, view, none)
+  if view.stride != 1 { fail @refuse(:strided_view, call, view, none) }
+  if first < 0 or size < 0 or first + size > view.cells.size {
+    fail @refuse(:outside_view, call, view, none)
   }
 
-  for cell in @cells_of(region) {
-    edit state = @cells[cell]
-    if state.write is some(write) { @writes[write].fate = :discarded }
-    state.write = none
-    state.meaning = none
+  cells = view.cells[first..first + size]
+  for cell in cells {
+    if @owner(cell) != view.region { fail @refuse(:neighbor, call, view, cell) }
   }
+
+  for cell in cells { @make_stale(cell, :lent) }
+  around = @regions[view.region].around + [view.region].list()
+  var parent: Frozen<OuterRegion>? = none
+  for region in around {
+    parent = Frozen.of(OuterRegion { name: @regions[region].current.name, parent })
+  }
+
+  outer = @regions[view.region].current
+  start = cells.first() else min(max(view.first + first, outer.start), outer.start + outer.size)
+  current = Region { name, generation: 1, start, size, since: @now, buffer_name: @name, parent }
+  @regions.push(ModelRegion { current, around })
+  @regions.size - 1
+}
+
+fn Model.make_stale(edit self, cell: Int, fate: Fate) {
+  edit state = @cells[cell]
+  if state.write is some(write) { @writes[write].fate = fate }
+  state.write = none
+  state.meaning = none
+}
+
+fn Model.end(edit self, region: Int) {
+  for edit view in @views {
+    if view.buffer_name == @name
+        and (view.region == region or @regions[view.region].around.has(region)) {
+      view.is_alive = false
+    }
+  }
+
+  for edit inner in @regions {
+    if inner.around.has(region) and inner.released is none { inner.released = @now }
+  }
+
+  for cell in @cells_of(region) { @make_stale(cell, :discarded) }
 }
 
 fn Model.reset(edit self, view: ModelView) fails Fault {
@@ -172,7 +215,6 @@ fn Model.release(edit self, view: ModelView) fails Fault {
   @enter(:release(view.real), view, none)
   @end(view.region)
   @regions[view.region].released = @now
-  for cell in @cells_of(view.region) { @cells[cell].owner = none }
 }
 
 fn Model.access(edit self, action: Action, view: ModelView, index: Int) -> Access fails Fault {
@@ -180,13 +222,14 @@ fn Model.access(edit self, action: Action, view: ModelView, index: Int) -> Acces
   target = Int.of(view.target(index))
   @enter(call, view, target)
   if view.cells.get(index) is some(cell) {
+    if @owner(cell) != view.region { fail @refuse(:neighbor, call, view, cell) }
     return Access { action, cell, region: Frozen.of(@regions[view.region].current), stamp: @now }
   }
 
-  problem: Problem = match @cells.get(target else -1) {
-    none => :outside_buffer
-    some(state) if state.owner is none => :unowned
-    some(state) if state.owner == view.region => :outside_view
+  problem: Problem = match @owner(target else -1) {
+    none if @cells.get(target else -1) is none => :outside_buffer
+    none => :unowned
+    some(owner) if owner == view.region => :outside_view
     else => :neighbor
   }
 
@@ -294,6 +337,17 @@ fn take_step(
       var region = 0
       expected = ending_of(() => { region = model.carve(name, start, size) })
       (ending_of(() => model.add_whole_view(scratch.carve(name, start, size), region)), expected)
+    }
+    :carve_inner(pick, first, size) => {
+      view = try picked(model.views, pick)
+      name = "region {number}"
+      var region = 0
+      expected = ending_of(() => { region = model.carve_inner(view, name, first, size) })
+      actual = ending_of(() => {
+        model.add_whole_view(scratch.carve_inner(view.real, name, first, size), region)
+      })
+
+      (actual, expected)
     }
     :cut(pick, first, stride, count) => {
       view = try picked(model.views, pick)
@@ -426,18 +480,60 @@ fn likely_step(edit rng: random.Rng) -> Step {
   }
 }
 
+fn likely_inner_carve(edit rng: random.Rng) -> Step {
+  :carve_inner(rng.below(4), min(rng.below(4), rng.below(4)), rng.below(4))
+}
+
 test "the buffer agrees with the model over a long run" (seed: u64) {
   var rng = random.new(seed)
   expect_agreement(List.filled_by(400, _ => likely_step(edit rng)))
 }
 
+// These runs are short, since the latest views are soon all of regions that have ended.
+test "the buffer agrees with the model as regions are carved inside each other" (seed: u64) {
+  var rng = random.new(seed)
+  for _ in 0..5 {
+    var steps: List<Step> = [:carve(1, 5), :set_all(0, rng.below(6))]
+    for _ in 0..30 {
+      is_inner_carve = rng.below(4) == 0
+      steps.push(if is_inner_carve { likely_inner_carve(edit rng) } else { likely_step(edit rng) })
+    }
+
+    expect_agreement(steps)
+  }
+}
+
+// Every run of three of these calls, through any of the latest views, and then a read of every cell
+// through each. Random runs seldom lend the same cells twice, or end regions in every order.
+test "the buffer agrees with the model on every short run of inner carves, resets and releases" {
+  var calls = List<List<Step>>(), reads = List<Step>()
+  for pick in 0..4 {
+    calls.extend([[:carve_inner(pick, 1, 1), :fill(0)], [:reset(pick), :fill(0)], [:release(pick)]])
+    for index in 0..5 { reads.push(:get(pick, index)) }
+  }
+
+  setup: List<Step> = [
+    :carve(1, 5),
+    :fill(0),
+    :carve_inner(0, 2, 3),
+    :fill(0),
+    :carve_inner(0, 2, 1),
+  ]
+  first = calls[each(0..calls.size)]
+  for second in calls {
+    for third in calls { expect_agreement(setup + first + second + third + reads) }
+  }
+}
+
 test "buffers that are carved alike agree with the model as views and values pass among them" (
   seed: u64,
 ) {
+  has_inner_carves = each(false, true)
   var rng = random.new(seed), steps = List<Step>()
   for buffer in 0..3 { steps.extend([:switch(buffer), :carve(0, 4)]) }
   for _ in 0..200 {
     steps.push(if rng.below(6) == 0 { :switch(rng.below(3)) } else { likely_step(edit rng) })
+    if has_inner_carves and rng.below(8) == 0 { steps.push(likely_inner_carve(edit rng)) }
   }
 
   expect_agreement(steps)
