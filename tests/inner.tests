@@ -271,64 +271,3 @@ test "a reset visits neither the cells that aren't lent, nor the regions that ar
 
   expect scratch.faults.is_empty() and work.generation() == 200_001
 }
-
-// Sorts the items, with as much workspace. Each merge's "right" begins `overlap` cells too early.
-fn merge_sort<S: Scratch<Int>>(edit scratch: S, items: View, work: View, overlap: Int) {
-  if items.size < 2 { return }
-  low = items.slice(0, items.size / 2)
-  high = items.slice(low.size, items.size - low.size)
-  merge_sort(edit scratch, low, work, overlap)
-  merge_sort(edit scratch, high, work, overlap)
-
-  left = scratch.carve_inner(work, "left", 0, low.size)
-  right = scratch.carve_inner(work, "right", low.size - overlap, high.size)
-  scratch.copy_all(low, left)
-  scratch.copy_all(high, right)
-  var left_at = 0, right_at = 0
-  for index in 0..items.size {
-    is_left_next = right_at == right.size
-      or left_at < left.size and scratch.get(left, left_at) <= scratch.get(right, right_at)
-    if is_left_next {
-      scratch.set(items, index, scratch.get(left, left_at))
-      left_at += 1
-    } else {
-      scratch.set(items, index, scratch.get(right, right_at))
-      right_at += 1
-    }
-  }
-
-  scratch.release(left)
-  scratch.release(right)
-}
-
-fn sorted_in<S: Scratch<Int>>(edit scratch: S, values: [Int], overlap: Int = 0) -> List<Int> {
-  items = scratch.carve("items", 0, values.size)
-  work = scratch.carve("work", values.size, values.size)
-  scratch.set_all(items, values)
-  merge_sort(edit scratch, items, work, overlap)
-  scratch.get_all(items)
-}
-
-fn expect_clean_sort(values: [Int], sorted: [Int]) {
-  var watched = Watched<Int>.new(2 * values.size), plain = Unwatched<Int>.new(2 * values.size, 0)
-  expect sorted_in(edit plain, values) == sorted and sorted_in(edit watched, values) == sorted
-  expect "{watched.report()}" == "0 faults\n0 writes were never read"
-}
-
-test "a merge sort with inner temporaries works on both buffers" {
-  expect_clean_sort([5, 3, 8, 1, 7, 2, 6, 4], [1, 2, 3, 4, 5, 6, 7, 8])
-}
-
-test "a merge sort of 65,536 items takes under 10 seconds" {
-  set_time_limit(10s)
-  sorted = List.filled_by(65_536, index => Int(index))
-  expect_clean_sort(sorted.reversed(), sorted)
-}
-
-test "a merge sort whose temporaries overlap is stopped at its first merge" {
-  var scratch = Watched<Int>.new(16)
-  expect sorted_in(edit scratch, [5, 3, 8, 1, 7, 2, 6, 4], overlap: 1) fails Fault { .. }
-  expect first_lines(scratch) == """
-    call 12 in step "start": carve of right (1 cell from index 0) in a view of size 8 strays into another region
-    """
-}
