@@ -10,6 +10,7 @@ import ./watched { Held, Watched }
 pub type Command =
   | step(Text)
   | carve(Text, Int, Int)
+  | carve_inner(Size, Text, Int, Int)
   | cut(Size, Int, Int, Int)
   | reset(Size)
   | release(Size)
@@ -49,6 +50,12 @@ pub fn reads_match_a_plain_array(size: Size, filler: Int, commands: [Command]) -
           watched: watched.carve(name, start, count),
           plain: plain.carve(name, start, count),
         })
+        :carve_inner(pick, name, first, count) => if views.get(pick) is some(view) {
+          views.push(Twins {
+            watched: watched.carve_inner(view.watched, name, first, count),
+            plain: plain.carve_inner(view.plain, name, first, count),
+          })
+        }
         :cut(pick, first, stride, count) => if views.get(pick) is some(view) {
           views.push(Twins {
             watched: view.watched.strided(first, stride, count),
@@ -97,6 +104,20 @@ pub fn carve_plainly(edit plain: Unwatched<Int>, watched: Watched<Int>, start: I
   claim never panics
 
   _ = plain.carve("region", start, size)
+}
+
+pub fn lend_plainly(
+  edit plain: Unwatched<Int>,
+  watched: Watched<Int>,
+  view: Twins<View, View>,
+  first: Int,
+  size: Int,
+) {
+  proved require plain.cells.size == watched.size() and view.watched.has_same_cells(view.plain)
+  proved require watched.can_lend(view.watched, first, size)
+  claim never panics
+
+  _ = plain.carve_inner(view.plain, "region", first, size)
 }
 
 pub fn access_plainly(
@@ -221,18 +242,26 @@ pub proof fn an_ended_view_is_not_live(scratch: Watched<Int>, view: View) {
 }
 
 // Any call that goes through a view.
-pub type Attempt = get(Int) | set(Int, Int) | load(Int) | store(Int, Held<Int>) | reset | release
+pub type Attempt =
+  | carve_inner(Int, Int)
+  | get(Int)
+  | set(Int, Int)
+  | load(Int)
+  | store(Int, Held<Int>)
+  | reset
+  | release
 
 // The harm: a view reads or changes something in a buffer whose name differs from its maker's. The
-// claims on `carve`, `reset`, `slice` and `strided` say that every view has its maker's name.
+// claims on both carves, `reset`, `slice` and `strided` say that every view has its maker's name.
 pub fn use_a_foreign_view(edit scratch: Watched<Int>, view: View, attempt: Attempt) {
   proved require view.buffer_name != scratch.name
   claim fails and scratch.faults.last() is some(fault) and fault.problem is :foreign_view
   claim scratch.keeps_cells(old scratch, 0, 0) and scratch.keeps_last_writes(old scratch, none)
   claim scratch.keeps_views(old scratch) and scratch.keeps_free_cells(old scratch, 0, 0)
-  claim scratch.keeps_unread(old scratch)
+  claim scratch.keeps_unread(old scratch) and scratch.keeps_owners(old scratch, 0, 0)
 
   match attempt {
+    :carve_inner(first, size) => _ = scratch.carve_inner(view, "region", first, size)
     :get(index) => _ = scratch.get(view, index)
     :set(index, value) => scratch.set(view, index, value)
     :load(index) => _ = scratch.load(view, index)
@@ -302,7 +331,7 @@ pub fn copy_a_view(edit scratch: Watched<Int>, from: View, to: View) {
 
 // Whether the first `count` indexes of the view can all be read and written.
 pub spec fn reaches_first(scratch: Watched<Int>, view: View, count: Int) -> Bool {
-  count == 0 or scratch.is_live(view) and count <= view.size
+  every index in 0..count { scratch.reaches(view, index) }
 }
 
 // Every cell that isn't in the view means what it did before.

@@ -50,6 +50,7 @@ type Slot {
   parent_id: Size?,
   child_ids: Set<Size> = Set(),  // The regions that were carved from it, and aren't released.
   released: Stamp? = none,
+  outer_ids: ProofOnly<SpecSet<Size>>,  // Every region around it, at any distance.
 }
 
 // It's unique because a copy would have a separate history, in which an old view could still work
@@ -66,7 +67,10 @@ pub unique type Watched<T: Copy + Owned> {
   claim @owners.size == @entries.size
   claim every slot in @slots { slot.region.buffer_name == @name?.value }
 
-  // The owners agree with the regions that haven't been released, so those can't overlap.
+  claim is_nested(@slots)
+
+  // A cell's owner is the innermost of the regions that hold it and haven't been released. So two
+  // of those can only overlap if one is inside the other.
   claim every slot in @slots { slot.region.start + slot.region.size <= @owners.size }
   claim every cell, owner in @owners {
     if owner is some(id) { id < @slots.size and @slots[id].holds(cell) }
@@ -74,7 +78,16 @@ pub unique type Watched<T: Copy + Owned> {
 
   claim every id, slot in @slots {
     every cell in 0..@owners.size {
-      if slot.holds(cell) { @owners[cell] == id }
+      if slot.holds(cell) {
+        @owners[cell] is some(owner) and (owner == id or @slots[owner].is_inside(id))
+      }
+    }
+  }
+
+  // The harm: a region can use a value that another one wrote.
+  claim every cell, owner in @owners {
+    if owner is some(id) and @entries[cell] is some(entry) and entry.is_from(@slots[id].region) {
+      identical(entry.write.region, @slots[id].region)
     }
   }
 
@@ -105,6 +118,7 @@ pub unique type Watched<T: Copy + Owned> {
   }
 
   claim every pub method except [reset, release] { @keeps_views(old self) }
+  claim every pub method { @keeps_nesting(old self) }
 
   // Each call that fails adds a fault, and none is ever changed or removed.
   claim every pub method {
@@ -126,16 +140,27 @@ pub unique type Watched<T: Copy + Owned> {
 
   claim every pub method { @entries.size == old @entries.size and @name == old @name }
 
-  // Only a write, a reset or a release changes what a cell means, and not if it's refused.
+  // Only a write, an inner carve, a reset or a release changes what a cell means, and not if it's
+  // refused.
   claim every pub method {
     if fails { @keeps_cells(old self, 0, 0) }
   }
-  claim every pub method except [set, store, reset, release] { @keeps_cells(old self, 0, 0) }
+  claim every pub method except [set, store, carve_inner, reset, release] {
+    @keeps_cells(old self, 0, 0)
+  }
 
   // Only a carve or a release changes which cells are free, and not if it's refused.
   claim every pub method except [carve, release] { @keeps_free_cells(old self, 0, 0) }
   claim every pub method {
     if fails { @keeps_free_cells(old self, 0, 0) }
+  }
+
+  // Only a call that makes or ends a region changes who owns a cell, and not if it's refused.
+  claim every pub method except [carve, carve_inner, reset, release] {
+    @keeps_owners(old self, 0, 0)
+  }
+  claim every pub method {
+    if fails { @keeps_owners(old self, 0, 0) }
   }
 
   // A cell's last writer outlasts a reset, a release and a new owner.
@@ -144,8 +169,11 @@ pub unique type Watched<T: Copy + Owned> {
     if fails { @keeps_last_writes(old self, none) }
   }
 
-  // Only a read, a write, a reset or a release changes the unread writes, and not if it's refused.
-  claim every pub method except [get, load, set, store, reset, release] { @keeps_unread(old self) }
+  // Only a read, a write, an inner carve, a reset or a release changes the unread writes, and not
+  // if it's refused.
+  claim every pub method except [get, load, set, store, carve_inner, reset, release] {
+    @keeps_unread(old self)
+  }
   claim every pub method {
     if fails { @keeps_unread(old self) }
   }
@@ -207,6 +235,7 @@ pub Watched<T> is Scratch<T> {
       every index: Int { result.position(index) == start + index }
     }
 
+    claim if succeeds { @is_outermost(result) and @gives_cells_to(result, old self) }
     claim @keeps_free_cells(old self, start, size)
     claim if succeeds {
       every cell in start..start + size { not @has_room(cell, 1) }
@@ -227,6 +256,34 @@ pub Watched<T> is Scratch<T> {
   // Lends `size` cells of a view, from index `first` on, to a new region inside the view's own, and
   // returns a view of all of it. Their values become stale, and no outer view reaches them.
   fn carve_inner(edit self, view: View, name: Str, first: Int, size: Int) -> View fails Fault {
+    claim succeeds == (old self).can_lend(view, first, size)
+    claim if succeeds {
+      @is_live(result) and result.size == size and result.generation() == 1
+    }
+
+    claim if succeeds {
+      result.buffer_name == @name and result.is_whole_region_of(result)
+    }
+
+    claim if succeeds {
+      every index in 0..size { result.position(index) == view.position(first + index) }
+    }
+
+    claim if succeeds {
+      @is_carved_from(result, view) and @gives_cells_to(result, old self)
+    }
+
+    claim if succeeds {
+      every outer: View {
+        if (old self).is_live(outer) {
+          @is_inside(result, outer) == (view.shares_region(outer) or @is_inside(view, outer))
+        }
+      }
+    }
+
+    claim if succeeds { @wipes_only_region_of(result, old self) }
+    claim if succeeds { @discards_unread_in_region_of(result, :lent, old self) }
+
     @now.number += 1
     if @carving_problem(view, first, size) is some(problem) {
       fail @record(problem, :carve_inner(view, name, first, size), view, none)
@@ -248,10 +305,11 @@ pub Watched<T> is Scratch<T> {
   fn reset(edit self, view: View) -> View fails Fault {
     claim succeeds == (old self).is_live(view)
     claim if succeeds { @is_live(result) and result.is_whole_region_of(view) }
+    claim if succeeds { @gives_cells_to(result, old self) }
     claim if succeeds { result.buffer_name == @name }
     claim if succeeds { @ends_only_region_of(view, old self) } else { @keeps_views(old self) }
     claim if succeeds { @wipes_only_region_of(view, old self) }
-    claim if succeeds { @discards_unread_in_region_of(view, old self) }
+    claim if succeeds { @discards_unread_in_region_of(view, :discarded, old self) }
 
     @now.number += 1
     if @view_problem(view) is some(problem) { fail @record(problem, :reset(view), view, none) }
@@ -270,8 +328,20 @@ pub Watched<T> is Scratch<T> {
     claim succeeds == (old self).is_live(view)
     claim if succeeds { @ends_only_region_of(view, old self) } else { @keeps_views(old self) }
     claim if succeeds { @wipes_only_region_of(view, old self) }
-    claim if succeeds { @discards_unread_in_region_of(view, old self) }
-    claim if succeeds { @has_room(view.lease.start, view.lease.size) }
+    claim if succeeds { @discards_unread_in_region_of(view, :discarded, old self) }
+    claim if succeeds { @keeps_owners(old self, view.lease.start, view.lease.size) }
+    claim if succeeds and (old self).is_outermost(view) {
+      @has_room(view.lease.start, view.lease.size)
+    }
+
+    claim if succeeds {
+      every parent: View {
+        if (old self).is_live(parent) and (old self).is_carved_from(view, parent) {
+          @is_live(parent) and @owns_all(parent, view.lease.start, view.lease.size)
+        }
+      }
+    }
+
     claim @keeps_free_cells(old self, view.lease.start, view.lease.size)
 
     @now.number += 1
@@ -294,6 +364,9 @@ pub Watched<T> is Scratch<T> {
 
     claim if succeeds { @marks_read(view.position(index), old self) }
 
+    // The harm: it gives a value that was written through another region, outside or inside.
+    claim if succeeds { @was_written_through(view, view.position(index)) }
+
     access = @begin(:get, view, index)
     match @fetch(access) {
       :value(value) => value
@@ -313,6 +386,7 @@ pub Watched<T> is Scratch<T> {
 
     // The harm: whatever the index, it never damages a cell of another region.
     claim @keeps_cells(old self, view.lease.start, view.lease.size)
+    claim @keeps_lent_cells(view, old self)
 
     write = @begin(:set, view, index)
     @put(write, :value(value))
@@ -329,6 +403,9 @@ pub Watched<T> is Scratch<T> {
     }
 
     claim if succeeds { @marks_read(view.position(index), old self) }
+    claim if succeeds and result.meaning() is :value(_) {
+      @was_written_through(view, view.position(index))
+    }
 
     access = @begin(:load, view, index)
     Held { content: @fetch(access) }
@@ -350,6 +427,7 @@ pub Watched<T> is Scratch<T> {
     claim if succeeds { @records_write(:store, view, index, old self) }
     claim if succeeds { @marks_unread(view.position(index), old self) }
     claim @keeps_cells(old self, view.lease.start, view.lease.size)
+    claim @keeps_lent_cells(view, old self)
 
     write = @begin(:store, view, index)
     content: Content<T> = match take held.content {
@@ -461,6 +539,13 @@ fn Watched.panic_on_fault(self) {
 }
 
 fn Watched.add_region(edit self, name: Str, start: Size, size: Size, parent_id: Size?) -> View {
+  proved require start + size <= @owners.size
+  proved require if parent_id is some(id) {
+    id < @slots.size and @slots[id].released is none and @slots[id].spans(start, size)
+  }
+
+  proved require every cell in start..start + size { @owners[cell] == parent_id }
+
   region_id = @slots.size
   region = Region {
     name,
@@ -472,7 +557,12 @@ fn Watched.add_region(edit self, name: Str, start: Size, size: Size, parent_id: 
     parent: parent_id.map(id => @slots[id].region.as_parent()),
   }
 
-  @slots.push(Slot { region: Frozen.of(region), parent_id })
+  @slots.push(Slot {
+    region: Frozen.of(region),
+    parent_id,
+    outer_ids: proof_only(ids_around(@slots, parent_id)),
+  })
+
   if parent_id is some(id) { @slots[id].child_ids.add(region_id) }
   @owners[start..start + size].fill(region_id)
   views.whole(@name, Lease { region_id, generation: 1, start, size })
@@ -480,6 +570,24 @@ fn Watched.add_region(edit self, name: Str, start: Size, size: Size, parent_id: 
 
 // Releases a region that has none inside it.
 fn Watched.remove_region(edit self, region_id: Size) {
+  proved require region_id < @slots.size and @slots[region_id].released is none
+  proved require @slots[region_id].child_ids.is_empty()
+  spec removed = (old @slots)[region_id]
+
+  claim never panics
+  claim @only_gave_back(removed.region, old self)
+  claim every id, slot in @slots {
+    identical(slot.released, if id == region_id { @now } else { (old @slots)[id].released })
+  }
+
+  claim every cell, owner in @owners {
+    if removed.holds(cell) { owner == removed.parent_id and @meaning(cell) is :blank }
+  }
+
+  claim @slots.count(slot => slot.released is none)
+    < (old @slots).count(slot => slot.released is none)
+
+  proof nothing_is_inside(@slots, region_id)
   start = @slots[region_id].region.start
   end = start + @slots[region_id].region.size
   parent_id = @slots[region_id].parent_id
@@ -494,8 +602,18 @@ fn Watched.remove_region(edit self, region_id: Size) {
 
 // Releases them from the innermost outward. It's a loop, since regions may nest to any depth.
 fn Watched.remove_regions_inside(edit self, outer_id: Size) {
+  proved require outer_id < @slots.size and @slots[outer_id].released is none
+  claim never panics
+  claim @only_removed_inside(outer_id, old self) and @slots[outer_id].child_ids.is_empty()
+  claim every slot in @slots { slot.released is not none or not slot.is_inside(outer_id) }
+
   var id = outer_id
   while id != outer_id or not @slots[id].child_ids.is_empty() {
+    invariant @only_removed_inside(outer_id, old self)
+    invariant id < @slots.size and @slots[id].released is none
+    invariant id == outer_id or @slots[id].is_inside(outer_id)
+    decreases (@slots.count(slot => slot.released is none), @slots.size - id)
+
     if @slots[id].child_ids.is_empty() {
       @remove_region(id)
       id = @slots[id].parent_id else panic("a region that's inside another has a parent")
@@ -503,6 +621,8 @@ fn Watched.remove_regions_inside(edit self, outer_id: Size) {
       id = @slots[id].child_ids.key_at(0)
     }
   }
+
+  proof nothing_is_inside(@slots, outer_id)
 }
 
 // Counts a read or a write, and checks that it may go ahead.
@@ -530,6 +650,7 @@ fn Watched.fetch(edit self, access: Access) -> Content<T> {
 fn Watched.put(edit self, take write: Access, take content: Content<T>) {
   proved require write.cell < @entries.size and write.stamp.number == @now.number
   proved require if @last_write(write.cell) is some(last) { last.stamp.number < @now.number }
+  proved require @owners[write.cell] is some(id) and identical(write.region, @slots[id].region)
 
   cell = write.cell
   if @entries[cell] is some(entry) and entry.is_unread() {
@@ -609,6 +730,101 @@ spec fn Slot.holds(self, cell: Int) -> Bool {
   @released is none and @region.start <= cell < @region.start + @region.size
 }
 
+spec fn Slot.spans(self, start: Int, size: Int) -> Bool {
+  @region.start <= start and start + size <= @region.start + @region.size
+}
+
+spec fn Slot.is_inside(self, outer_id: Size) -> Bool { @outer_ids.has(outer_id) }
+
+// The regions around one that has this parent.
+spec fn ids_around(slots: [Slot], parent_id: Size?) -> SpecSet<Size> {
+  if parent_id is some(id) and id < slots.size {
+    slots[id].outer_ids.with_key(id)
+  } else {
+    SpecSet<Size>()
+  }
+}
+
+// Whether each region lies within those around it, and parents and children agree on each other.
+spec fn is_nested(slots: [Slot]) -> Bool {
+  every id, slot in slots {
+    (match slot.parent_id {
+      none => every outer: Size { not slot.is_inside(outer) }
+      some(parent) => parent < id
+        and (slot.released is not none
+          or slots[parent].released is none and slots[parent].child_ids.has(id))
+        and every outer: Size {
+          slot.is_inside(outer) == (outer == parent or slots[parent].is_inside(outer))
+        }
+    })
+      and (every outer: Size {
+        if slot.is_inside(outer) {
+          outer < id and slots[outer].spans(slot.region.start, slot.region.size)
+        }
+      })
+      and every child in slot.child_ids {
+        child < slots.size and slots[child].parent_id == id and slots[child].released is none
+      }
+  }
+}
+
+// Once a region has no children, every region that was inside it has been released.
+proof fn nothing_is_inside(slots: [Slot], outer_id: Size) {
+  require is_nested(slots) and outer_id < slots.size and slots[outer_id].child_ids.is_empty()
+  claim every slot in slots { slot.released is not none or not slot.is_inside(outer_id) }
+
+  prove every id in 0..slots.size {
+    slots[id].released is not none or not slots[id].is_inside(outer_id)
+  } by {
+    is_not_inside(slots, id, outer_id)
+  }
+}
+
+proof fn is_not_inside(slots: [Slot], id: Size, outer_id: Size) {
+  require is_nested(slots) and outer_id < slots.size and slots[outer_id].child_ids.is_empty()
+  require id < slots.size
+  claim slots[id].released is not none or not slots[id].is_inside(outer_id)
+  decreases id
+
+  if slots[id].parent_id is some(parent) { is_not_inside(slots, parent, outer_id) }
+}
+
+// Nothing has changed but which regions are released, and the owners and handovers of these cells.
+spec fn Watched.only_gave_back(self, region: Region, before: Watched<T>) -> Bool {
+  identical(self, Watched { ..before, slots: @slots, owners: @owners, entries: @entries })
+    and @slots.size == before.slots.size
+    and @entries.size == before.entries.size
+    and @keeps_nesting(before)
+    and @keeps_owners(before, region.start, region.size)
+    and (every id, slot in @slots { identical(slot.region, before.slots[id].region) })
+    and every cell, last in @entries {
+      is_same_or_given_back(last, before.entries[cell])
+        and (region.start <= cell < region.start + region.size
+          or identical(last, before.entries[cell]))
+    }
+}
+
+spec fn is_same_or_given_back<T: Copy + Owned>(last: Entry<T>?, before: Entry<T>?) -> Bool {
+  was = before else return last is none
+  last is some(entry)
+    and identical(entry.content, was.content)
+    and identical(entry.write, was.write)
+    and entry.was_read == was.was_read
+    and (entry.handover == was.handover or was.handover is none and entry.handover is :given_back)
+}
+
+// Nothing has changed, except that some regions inside this one have been released.
+spec fn Watched.only_removed_inside(self, outer_id: Size, before: Watched<T>) -> Bool {
+  outer_id < before.slots.size
+    and @only_gave_back(before.slots[outer_id].region, before)
+    and every id, slot in @slots {
+      identical(slot.released, before.slots[id].released)
+        or slot.is_inside(outer_id)
+          and before.slots[id].released is none
+          and identical(slot.released, @now)
+    }
+}
+
 // Whether these cells are all in the buffer, and in no region.
 pub spec fn Watched.has_room(self, start: Int, size: Int) -> Bool {
   start >= 0
@@ -621,6 +837,61 @@ pub spec fn Watched.has_room(self, start: Int, size: Int) -> Bool {
 pub spec fn Watched.keeps_free_cells(self, before: Watched<T>, start: Int, count: Int) -> Bool {
   every cell in 0..@owners.size {
     start <= cell < start + count or (@owners[cell] is none) == (before.owners[cell] is none)
+  }
+}
+
+// Every cell has the owner that it had before, apart from the `count` that begin at `start`.
+pub spec fn Watched.keeps_owners(self, before: Watched<T>, start: Int, count: Int) -> Bool {
+  every cell in 0..@owners.size {
+    start <= cell < start + count or @owners[cell] == before.owners[cell]
+  }
+}
+
+pub spec fn Watched.owns(self, view: View, cell: Int) -> Bool {
+  0 <= cell < @owners.size and @owners[cell] == view.lease.region_id
+}
+
+pub spec fn Watched.owns_all(self, view: View, start: Int, count: Int) -> Bool {
+  every cell in start..start + count { @owns(view, cell) }
+}
+
+// The view's region owns all of its cells, and no other cell has a new owner.
+pub spec fn Watched.gives_cells_to(self, view: View, before: Watched<T>) -> Bool {
+  Lease { start, size, .. } = view.lease
+  @owns_all(view, start, size) and @keeps_owners(before, start, size)
+}
+
+// Whether the cell is in a region that's inside the view's, and hasn't been released.
+pub spec fn Watched.is_lent(self, view: View, cell: Int) -> Bool {
+  any slot in @slots { slot.holds(cell) and slot.is_inside(view.lease.region_id) }
+}
+
+pub spec fn Watched.can_lend(self, view: View, first: Int, size: Int) -> Bool {
+  @is_live(view)
+    and view.position(1) == view.position(0) + 1
+    and first >= 0
+    and size >= 0
+    and first + size <= view.size
+    and @owns_all(view, view.position(0) + first, size)
+}
+
+pub spec fn Watched.is_outermost(self, view: View) -> Bool {
+  @slots.get(view.lease.region_id) is some(slot) and slot.parent_id is none
+}
+
+pub spec fn Watched.is_carved_from(self, view: View, parent: View) -> Bool {
+  @slots.get(view.lease.region_id)?.parent_id == parent.lease.region_id
+}
+
+// Whether the view's region was carved from the other's, or from one that's inside it.
+pub spec fn Watched.is_inside(self, view: View, outer: View) -> Bool {
+  @slots.get(view.lease.region_id) is some(slot) and slot.is_inside(outer.lease.region_id)
+}
+
+// Every region that there was is inside the same ones as before.
+pub spec fn Watched.keeps_nesting(self, before: Watched<T>) -> Bool {
+  before.slots.size <= @slots.size and every id, slot in before.slots {
+    @slots[id].parent_id == slot.parent_id and identical(@slots[id].outer_ids, slot.outer_ids)
   }
 }
 
@@ -642,11 +913,16 @@ pub spec fn Watched.has_ended(self, view: View) -> Bool {
     and (slot.released is not none or view.lease.generation < slot.region.generation)
 }
 
-// Of the views that were live before, those of this view's region have ended, and no others.
+// Of the views that were live before, those of this view's region and of the regions inside it have
+// ended, and no others.
 pub spec fn Watched.ends_only_region_of(self, view: View, before: Watched<T>) -> Bool {
   every other: View {
     if before.is_live(other) {
-      if other.shares_region(view) { @has_ended(other) } else { @is_live(other) }
+      if other.shares_region(view) or before.is_inside(other, view) {
+        @has_ended(other)
+      } else {
+        @is_live(other)
+      }
     }
   }
 }
@@ -658,7 +934,7 @@ pub spec fn Watched.keeps_views(self, before: Watched<T>) -> Bool {
 }
 
 pub spec fn Watched.reaches(self, view: View, index: Int) -> Bool {
-  @is_live(view) and 0 <= index < view.size
+  @is_live(view) and 0 <= index < view.size and @owns(view, view.position(index))
 }
 
 // Whether the access describes the latest call, which was this action at this index of a live view.
@@ -678,6 +954,12 @@ pub spec fn Watched.just_made(
 
 pub spec fn Watched.last_write(self, cell: Int) -> Access? {
   if 0 <= cell < @entries.size { @entries[cell]?.write } else { none }
+}
+
+// Whether the cell's last write went through a view of the same region, in its current generation.
+pub spec fn Watched.was_written_through(self, view: View, cell: Int) -> Bool {
+  slot = @slots.get(view.lease.region_id) else return false
+  @last_write(cell) is some(write) and identical(write.region, slot.region)
 }
 
 // Every cell has the last write that it had before, apart from any that was `written`.
@@ -719,6 +1001,7 @@ pub spec fn Watched.meaning(self, cell: Int) -> Meaning<T> {
   if 0 <= cell < @entries.size
       and @owners[cell] is some(id)
       and @entries[cell] is some(entry)
+      and entry.handover is none
       and entry.write.stamp.number > @slots[id].region.since.number {
     entry.content.meaning()
   } else {
@@ -730,6 +1013,12 @@ pub spec fn Watched.meaning(self, cell: Int) -> Meaning<T> {
 pub spec fn Watched.keeps_cells(self, before: Watched<T>, start: Int, count: Int) -> Bool {
   every cell in 0..@entries.size {
     start <= cell < start + count or identical(@meaning(cell), before.meaning(cell))
+  }
+}
+
+pub spec fn Watched.keeps_lent_cells(self, view: View, before: Watched<T>) -> Bool {
+  every cell in 0..@entries.size {
+    if before.is_lent(view, cell) { identical(@meaning(cell), before.meaning(cell)) }
   }
 }
 
@@ -780,9 +1069,11 @@ pub spec fn Watched.is_unread(self, write: Access, fate: Fate) -> Bool {
   lists(@replaced, write, fate) or @holds_unread(write, fate)
 }
 
-// Whether it's unread, with any fate. The first case only saves the prover from guessing that one.
+// Whether it's unread, with any fate. The first two cases only save the prover from guessing those.
 pub spec fn Watched.is_listed(self, write: Access) -> Bool {
-  @is_unread(write, :discarded) or any fate: Fate { @is_unread(write, fate) }
+  @is_unread(write, :discarded)
+    or @is_unread(write, :lent)
+    or any fate: Fate { @is_unread(write, fate) }
 }
 
 spec fn Watched.holds_unread(self, write: Access, fate: Fate) -> Bool {
@@ -791,7 +1082,13 @@ spec fn Watched.holds_unread(self, write: Access, fate: Fate) -> Bool {
     and identical(entry.write, write)
     and entry.content is :value(_)
     and not entry.was_read
-    and if @meaning(write.cell) is :blank { fate is :discarded } else { fate is :pending }
+    and if @meaning(write.cell) is not :blank {
+      fate is :pending
+    } else if entry.handover is :lent {
+      fate is :lent
+    } else {
+      fate is :discarded
+    }
 }
 
 pub spec fn lists(unread: [UnreadWrite], write: Access, fate: Fate) -> Bool {
@@ -830,11 +1127,17 @@ pub spec fn Watched.marks_unread(self, cell: Int, before: Watched<T>) -> Bool {
   }
 }
 
-pub spec fn Watched.discards_unread_in_region_of(self, view: View, before: Watched<T>) -> Bool {
+// The writes that were pending in the view's region now have this fate. No other changes.
+pub spec fn Watched.discards_unread_in_region_of(
+  self,
+  view: View,
+  new_fate: Fate,
+  before: Watched<T>,
+) -> Bool {
   every write: Access, fate: Fate {
     @is_unread(write, fate)
       == if view.region_has(write.cell) and before.is_unread(write, :pending) {
-        fate is :discarded
+        identical(fate, new_fate)
       } else {
         before.is_unread(write, fate)
       }

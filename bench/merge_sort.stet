@@ -4,6 +4,8 @@ import scratch_buffer { Scratch, Unwatched, View, Watched }
 
 // Sorts the items, with as much workspace. Each merge's "right" begins `overlap` cells too early.
 fn merge_sort<S: Scratch<Int>>(edit scratch: S, items: View, work: View, overlap: Int) {
+  decreases items.size
+
   if items.size < 2 { return }
   low = items.slice(0, items.size / 2)
   high = items.slice(low.size, items.size - low.size)
