@@ -241,6 +241,79 @@ pub proof fn an_ended_view_is_not_live(scratch: Watched<Int>, view: View) {
   claim not scratch.is_live(view)
 }
 
+// Each access claims that it needs the view's region to own the cell. This says when it does.
+pub proof fn a_region_owns_what_it_has_not_lent(scratch: Watched<Int>, view: View, cell: Int) {
+  require scratch.is_live(view) and view.region_has(cell)
+
+  claim scratch.owns(view, cell) == not scratch.is_lent(view, cell)
+}
+
+// The harm: a view reaches a cell of a region that isn't its own, or one around its own.
+pub proof fn only_the_innermost_region_reaches_a_cell(
+  scratch: Watched<Int>,
+  spot: Spot,
+  other: View,
+) {
+  require scratch.reaches(spot.view, spot.index)
+  require scratch.is_live(other) and other.region_has(spot.view.position(spot.index))
+
+  claim spot.view.shares_region(other) or scratch.is_inside(spot.view, other)
+  claim not scratch.is_inside(other, spot.view)
+}
+
+// The harm: a helper writes wherever it likes, and its caller finds one of those values, or loses
+// one that it didn't lend.
+pub fn lend_to_a_helper(
+  edit scratch: Watched<Int>,
+  work: View,
+  first: Int,
+  size: Int,
+  writes: [(Int, Int)],
+) {
+  spec start = work.position(0) + first
+
+  proved require scratch.can_lend(work, first, size)
+  claim succeeds and scratch.is_live(work) and scratch.keeps_owners(old scratch, 0, 0)
+  claim scratch.keeps_cells(old scratch, start, size)
+  claim every cell in start..start + size { scratch.meaning(cell) is :blank }
+
+  lent = scratch.carve_inner(work, "lent", first, size)
+  for (index, value) in writes {
+    invariant scratch.keeps_cells(old scratch, start, size)
+
+    scratch.set(lent, index, value) catch _ {}
+  }
+
+  scratch.release(lent)
+}
+
+// The harm: a view outlives a region around it. This carves each region inside the one before, as
+// deep as it's asked to, and then resets or releases the region that it began with.
+pub fn end_a_nest(
+  edit scratch: Watched<Int>,
+  outer: View,
+  cuts: [(Int, Int)],
+  is_reset: Bool,
+) -> List<View> {
+  claim if succeeds {
+    result.size == cuts.size and every view in result { scratch.has_ended(view) }
+  }
+
+  var views = List<View>(), innermost = outer
+  for depth, (first, size) in cuts {
+    invariant views.size == depth
+    invariant identical(innermost, outer)
+      or scratch.is_live(outer) and scratch.is_inside(innermost, outer)
+    invariant every view in views { scratch.is_live(view) and scratch.is_inside(view, outer) }
+
+    innermost = scratch.carve_inner(innermost, "inner", first, size)
+    views.push(innermost)
+  }
+
+  if is_reset { _ = scratch.reset(outer) } else { scratch.release(outer) }
+  views
+}
+
 // Any call that goes through a view.
 pub type Attempt =
   | carve_inner(Int, Int)
