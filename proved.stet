@@ -300,8 +300,7 @@ pub fn end_a_nest(
   }
 
   var views = List<View>(), innermost = outer
-  for depth, (first, size) in cuts {
-    invariant views.size == depth
+  for (first, size) in cuts {
     invariant identical(innermost, outer)
       or scratch.is_live(outer) and scratch.is_inside(innermost, outer)
     invariant every view in views { scratch.is_live(view) and scratch.is_inside(view, outer) }

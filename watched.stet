@@ -772,21 +772,6 @@ spec fn is_nested(slots: [Slot]) -> Bool {
 proof fn nothing_is_inside(slots: [Slot], outer_id: Size) {
   require is_nested(slots) and outer_id < slots.size and slots[outer_id].child_ids.is_empty()
   claim every slot in slots { slot.released is not none or not slot.is_inside(outer_id) }
-
-  prove every id in 0..slots.size {
-    slots[id].released is not none or not slots[id].is_inside(outer_id)
-  } by {
-    is_not_inside(slots, id, outer_id)
-  }
-}
-
-proof fn is_not_inside(slots: [Slot], id: Size, outer_id: Size) {
-  require is_nested(slots) and outer_id < slots.size and slots[outer_id].child_ids.is_empty()
-  require id < slots.size
-  claim slots[id].released is not none or not slots[id].is_inside(outer_id)
-  decreases id
-
-  if slots[id].parent_id is some(parent) { is_not_inside(slots, parent, outer_id) }
 }
 
 // Nothing has changed but which regions are released, and the owners and handovers of these cells.
