@@ -604,6 +604,7 @@ fn Watched.remove_region(edit self, region_id: Size) {
 fn Watched.remove_regions_inside(edit self, outer_id: Size) {
   proved require outer_id < @slots.size and @slots[outer_id].released is none
   claim never panics
+  claim terminates
   claim @only_removed_inside(outer_id, old self) and @slots[outer_id].child_ids.is_empty()
   claim every slot in @slots { slot.released is not none or not slot.is_inside(outer_id) }
 

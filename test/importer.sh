@@ -34,6 +34,21 @@ test "an importer can compare faults and reports" {
   expect front == again and front.faults[0] == again.faults[0]
   expect front != back and front.faults[0] != back.faults[0]
 }
+
+fn report_of_a_stray_at_depth(depth: Int, outermost: Str) -> Report {
+  var scratch = Watched<Int>.new(1), view = scratch.carve(outermost, 0, 1)
+  for _ in 0..depth { view = scratch.carve_inner(view, "inner", 0, 1) }
+  scratch.set(view, 1, 0) catch Fault { .. } {}
+  scratch.report()
+}
+
+test "an importer can name and compare the regions around an inner one, at any depth" {
+  expect report_of_a_stray_at_depth(2, "work").faults[0].region?.outer_names() == ["work", "inner"]
+
+  deep = report_of_a_stray_at_depth(200_000, "work")
+  expect deep == report_of_a_stray_at_depth(200_000, "work")
+  expect deep != report_of_a_stray_at_depth(200_000, "rest")
+}
 END
 
 stet test main.stet
