@@ -53,7 +53,8 @@ None.
 - An empty slice may start just past the end, and an empty strided view anywhere. No view has over
   2^56 indexes.
 - If a view of at most one cell has a stride or a start that's too large for an Int, it gets the
-  nearest Int. That only affects which cell a stray index is said to lead to.
+  nearest Int. That only affects which cell a stray index is said to lead to, and where an empty
+  inner region starts.
 - A fault for another buffer's view names that buffer whenever it has a name, even if the buffer
   that refused it has the same one.
 - The view that a reset returns is from the buffer that did the reset, so on an `Unwatched` it has

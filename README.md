@@ -53,8 +53,9 @@ A test shows only the first 2,000 bytes of each of those two parts, which is roo
 | On either buffer | |
 |-|-|
 | `carve(name, start, size)` | Makes a region, which can't overlap another, and returns a view of it. |
-| `reset(view)` | Begins a new generation of the view's whole region, and returns a new view of all of it. Older views stop working, and the values become stale. |
-| `release(view)` | Ends the view's whole region, so that its cells can be carved again. |
+| `carve_inner(view, name, first, size)` | Lends `size` cells of the view, from index `first` on, to a new region inside the view's own, and returns a view of it. |
+| `reset(view)` | Begins a new generation of the view's whole region, and returns a new view of all of it. Older views stop working, the values become stale, and every region inside it is released. |
+| `release(view)` | Ends the view's whole region and every region inside it, so that its cells can be carved again. |
 | `get(view, index)`, `set(view, index, value)` | Uses a value, or writes one. |
 | `load(view, index)`, `store(view, index, held)`, `use(held)` | Copies a cell without using it, as in a swap. Only `use` gives the value of what was loaded. |
 | `fill(view, value)`, `set_all(view, values)`, `get_all(view)`, `copy_all(from, to)` | The same for whole views, which may overlap in a copy. Import `Scratch` to call these. |
@@ -63,7 +64,7 @@ A test shows only the first 2,000 bytes of each of those two parts, which is roo
 | On a view | |
 |-|-|
 | `slice(first, count)`, `strided(first, stride, count)` | Returns a part of the view, or fails with `BadView` if that doesn't fit. A stride may be negative or 0, and a strided view of no cells always fits. |
-| `==` | Two views are equal when they have the same buffer name, region, generation, start, stride and size. An `Unwatched` knows a region only by its cells, so there, carving them again gives an equal view. Faults and reports can be compared too. |
+| `==` | Two views are equal when they have the same buffer name, region, generation, start, stride and size. An `Unwatched` knows a region only by its cells, so there, carving them again gives an equal view. Faults and reports can be compared too, though that recurses through the regions around an inner one, and runs out of stack at a depth of 2 to 3 million. |
 
 | Only in tests | |
 |-|-|
@@ -74,8 +75,32 @@ A test shows only the first 2,000 bytes of each of those two parts, which is roo
 
 A bad call fails with a `Fault`, and changes no cell, though a call on a whole view keeps what it did before the bad index. The buffer keeps the fault too, so catching it hides nothing. A write that's never read is listed, but isn't a fault. To forbid those, expect `scratch.report().unread.is_empty()`.
 
+## Inner regions
+A helper that's handed one workspace can split it into regions of its own. With slices, an overlap or a leftover value would go unseen.
+
+```stet
+left = scratch.carve_inner(work, "left", 0, half)
+right = scratch.carve_inner(work, "right", half, work.size - half)
+// …
+scratch.release(left)
+scratch.release(right)
+```
+
+An inner region does all that a region does, and may hold others to any depth. bench/merge_sort.stet is a whole example.
+
+- A cell's owner is the innermost region that holds it. Outer views stay live and reach their other cells, but an access to a lent one `strays into another region`.
+- No value passes in or out. What the cells held is stale once they're lent, and again once they're given back. An unread write that's lost by lending is listed as `discarded by an inner carve`, and its fate is `:lent`.
+- A release gives the cells back to the region that they were carved from. Resetting or releasing any region releases every region inside it, and their views are refused as released by that call.
+- A report's text names an inner region by its path, as in `work/left[2]`, where the 2 counts from the start of `left`. In the data, its `name` is "left", and `outer_names()` returns `["work"]`, outermost first.
+
+A `Watched` refuses an inner carve for the first of these that applies:
+1. The view has ended, or is from another buffer.
+2. Its stride isn't 1 (`:strided_view`).
+3. The indexes don't fit as a slice's must (`:outside_view`).
+4. A cell is already lent (`:neighbor`). The fault has the lowest such cell, and its owner.
+
 ## Several buffers
-Use a view with the buffer that made it. To have that checked, give each watched buffer its own name. It then refuses every read, write, reset and release through a view from a buffer with a different name, and the fault says `the view is from buffer front` if that one is named. Having no name differs from having one. An empty name is no name, and an `Unwatched` has none.
+Use a view with the buffer that made it. To have that checked, give each watched buffer its own name. It then refuses every read, write, inner carve, reset and release through a view from a buffer with a different name, and the fault says `the view is from buffer front` if that one is named. Having no name differs from having one. An empty name is no name, and an `Unwatched` has none.
 
 Values may be loaded from one buffer, and stored or used in another. A report's text writes a named buffer's region as `front/grid`, so an origin says which buffer it's in. In the report's data, the region's `name` is "grid", and its `buffer_name` is "front". A view has a `buffer_name` too.
 
@@ -85,35 +110,37 @@ Values may be loaded from one buffer, and stored or used in another. A report's 
 These are proved for buffers of Int. The code is the same for other types, and one test uses Text. The claims on each call are in watched.stet and views.stet, and those on several calls are in proved.stet.
 
 **Correct code**
-- A carve of free cells, a slice or strided view that fits, and an access inside one of the buffer's own views whose region hasn't been reset or released, are never refused, unless they use a value that's unwritten or stale. A cell is free until a carve that asks for it succeeds, and again once that region is released.
-- Over any run of calls on single cells and regions, each value that a `Watched` gives is the one that an `Unwatched` gives after the calls that were allowed. An `Unwatched` doesn't panic at a carve, an access, a reset, a release or a step that a `Watched` allows. A reset doesn't panic on either, however many came before, until a count overflows an Int.
+- A carve of free cells, a slice or strided view that fits, and an access inside one of the buffer's own views whose region hasn't been reset or released, are never refused, unless they use a value that's unwritten or stale, or a cell that's lent to an inner region. A cell is free until a carve that asks for it succeeds, and again once that region is released.
+- An inner carve succeeds exactly when none of the four refusals applies, and its view has the cells that were asked for. Once it's released, the region that it was carved from has them again.
+- Over any run of calls on single cells and regions, each value that a `Watched` gives is the one that an `Unwatched` gives after the calls that were allowed. An `Unwatched` doesn't panic at a carve, an inner carve, an access, a reset, a release or a step that a `Watched` allows. A reset doesn't panic on either, however many came before, until a count overflows an Int.
 
 **Mistakes**
 - Using a cell that's unwritten or stale, or a copy of one however many copies later, is a fault, which says which of the two it was. It names the read that found the cell, with its call and step, any write that was left there, the number of copies and the latest eight.
-- A view from before a reset or a release is refused by every later read, write, reset and release in that buffer.
-- A view has the name of the buffer that carved or reset it, and so does any view that's cut from it. A watched buffer with a different name refuses every read, write, reset and release through it, as a view from another buffer. That changes none of its cells, regions or unread writes.
+- A view from before a reset or a release is refused by every later read, write, inner carve, reset and release in that buffer. So is a view of any region that was inside, at any depth. No other view stops working, and no cell outside the region changes.
+- A cell is read or written only through views of the innermost region that holds it. A value that's read was written through that same region, in its current generation, and cells hold no usable value just after they're lent or given back.
+- A view has the name of the buffer that carved or reset it, and so does any view that's cut from it. A watched buffer with a different name refuses every read, write, inner carve, reset and release through it, as a view from another buffer. That changes none of its cells, regions or unread writes.
 - Using a copy of an unwritten or stale cell is a fault whose origin has the name of that cell's buffer, however many buffers it has passed through.
-- A view's cells are all in the view that it was cut from, regions never overlap, and a write changes only the cell at its index.
+- A view's cells are all in the view that it was cut from, regions only overlap if one is inside the other, and a write changes only the cell at its index.
 
 **Reports**
 - Every call that a buffer refuses adds the fault that it fails with to the report, with its own number and step. No fault is ever changed or removed, and `check` fails with the report exactly when there is one.
-- The report lists each write of a value that was never read, once and in order, and none that was read. A `load` counts as a read, even if nothing uses it. The report says whether the write is still there, was discarded or was overwritten, and by which call.
+- The report lists each write of a value that was never read, once and in order, and none that was read. A `load` counts as a read, even if nothing uses it. The report says whether the write is still there, was discarded by a reset or a release, was discarded by an inner carve, or was overwritten, and then by which call.
 - A cell's last write, as `inspect` gives it, is the latest `set` or `store` that reached the cell.
 
 **Whole views, on a `Watched`**
-- `fill`, `set_all` and `copy_all` are refused exactly when they would go through a view that the buffer refuses, or past its end. So a copy is never refused for what its cells hold, even where its views overlap. They change no cell outside the view that they write to. With nothing to write, they accept any view.
+- `fill`, `set_all` and `copy_all` are refused exactly when they would go through a view that the buffer refuses, past its end, or to a cell that's lent. So a copy is never refused for what its cells hold, even where its views overlap. They change no cell outside the view that they write to. With nothing to write, they accept any view.
 - `fill` leaves its value in every cell, and `set_all` leaves each value at its index, unless the stride is 0.
 - `get_all` returns the view's values, and is refused exactly when a `get` of one of them would be.
 
 ### What's only tested
-- **Against a slow model** (tests/model.tests), on generated runs over one or three buffers, and on copies between any two small views:
+- **Against a slow model** (tests/model.tests), on generated runs over one or three buffers, on short runs of inner carves, resets and releases, and on copies between any two small views:
   - which value or origin `copy_all` leaves in each cell, the order in which a call on a whole view works, and what it leaves if it's refused partway;
-  - a fault's other details: which kind of stray or old view it was, the call's arguments, and the region and cell that it names;
-  - the names of regions, and the owner that `inspect` gives.
-- **By examples:** all of a report's text, with the buffers' names in it; `Watched.run`, the name that it gives its buffer, and what a test shows of it (test/run_output.sh); `==`, also from an importer (test/importer.sh); what a buffer does with a view from another that has the same name or none; and on an `Unwatched`, `size`, the calls on whole views, and the panic at leaving the array.
+  - a fault's other details: which kind of stray or old view it was, which call released its region, which refusal an inner carve gets, the call's arguments, and the region and cell that it names;
+  - the names of regions and of those around them, and the owner that `inspect` gives.
+- **By examples:** all of a report's text, with the buffers' names and the regions' paths in it; the costs of depth and of a reset, by tests that would run out of time; a sort of 65,536 items within 10 seconds (test/sort_time.sh); `Watched.run`, the name that it gives its buffer, and what a test shows of it (test/run_output.sh); `==`, also from an importer (test/importer.sh); what a buffer does with a view from another that has the same name or none; and on an `Unwatched`, `size`, the calls on whole views, and the panic at leaving the array.
 
 ### What's checked at run time
 The proofs about a `Watched` cover calls that return. Apart from `run`, it's written to panic only if a count of calls, generations or copies overflows an Int, or if a view has a cell outside its region, which is checked on every access. An `Unwatched` checks each index against its array.
 
 ## Cost
-On a million Ints (bench/main.stet), an `Unwatched` is as fast as a List, and a `Watched` takes about 20 ns an access and 70 bytes a cell. A reset takes constant time, and cutting a view allocates nothing. A view takes 64 bytes and shares its buffer's name, so it isn't `Plain`, and a List of views takes a pass to drop. Every fault, region and unread write is kept for the report, so memory grows with those: a run with 5 million unread writes took 1 GB.
+On a million Ints (bench/main.stet), an `Unwatched` is as fast as a List, and a `Watched` takes about 20 ns an access and 70 bytes a cell. An access takes no longer at greater depth, and cutting a view allocates nothing. Resetting a region with none inside takes constant time, and otherwise a pass over the cells of each one that it releases. A report's text takes a step for each name in the path of each unread write: 65,536 of them at a depth of 1,000 took a second. A view takes 64 bytes and shares its buffer's name, so it isn't `Plain`, and a List of views takes a pass to drop. Every fault, region and unread write is kept for the report, so memory grows with those: a run with 5 million unread writes took 1 GB.
