@@ -278,6 +278,9 @@ pub fn lend_to_a_helper(
   claim every cell in start..start + size { scratch.meaning(cell) is :blank }
 
   lent = scratch.carve_inner(work, "lent", first, size)
+
+  // This makes the proof several times quicker.
+  prove lent.lease.size == size and (size == 0 or lent.lease.start == start)
   for (index, value) in writes {
     invariant scratch.keeps_cells(old scratch, start, size)
 
