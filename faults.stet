@@ -1,5 +1,6 @@
 // What a watched buffer has to say about a bad call.
 
+import ./marks { Mark }
 import ./views { View }
 
 // When something happened: the buffer's calls are numbered from 1, and each belongs to a step that
@@ -96,6 +97,7 @@ pub type Call =
   | use
   | reset(View)
   | release(View)
+  | rewind(Mark)
 
 pub type Problem =
   | unwritten(Origin)    // The value is from a cell that nothing has ever written.
@@ -108,6 +110,7 @@ pub type Problem =
   | unowned              // The index is outside the view, and the cell is in no region.
   | outside_buffer
   | strided_view  // An inner carve was given a view whose stride isn't 1.
+  | foreign_mark  // A rewind was given a mark from another buffer.
 
 // A call that was refused. `region` is the view's region as it was at that moment, and `cell` is
 // the cell that the call would have touched.
@@ -168,6 +171,7 @@ fn Fault.call_text(self) -> Text {
     :use => "use"
     :reset(_) => "reset"
     :release(_) => "release"
+    :rewind(_) => "rewind"
   }
 }
 
@@ -183,6 +187,7 @@ fn Fault.problem_text(self) -> Text {
     :unowned => "strays out of its region"
     :outside_buffer => "doesn't fit in the buffer"
     :strided_view => "needs a view with a stride of 1"
+    :foreign_mark => "was given a mark from another buffer"
   }
 }
 

@@ -3,6 +3,7 @@
 pub module
 
 import ./faults
+import ./marks
 import ./reports
 import ./unwatched
 import ./views
@@ -16,6 +17,7 @@ pub type Unwatched<T: Copy + Owned> = unwatched.Unwatched<T>
 
 pub type View = views.View
 pub type BadView = views.BadView
+pub type Mark = marks.Mark
 
 pub type Access = faults.Access
 pub type Action = faults.Action
@@ -43,6 +45,8 @@ pub trait Scratch<T: Copy + Owned> {
   carve_inner(edit self, view: View, name: Str, first: Int, size: Int) -> View fails Self.Failure
   reset(edit self, view: View) -> View fails Self.Failure
   release(edit self, view: View) fails Self.Failure
+  mark(self) -> Mark
+  rewind(edit self, mark: Mark) fails Self.Failure
   get(edit self, view: View, index: Int) -> T fails Self.Failure
   set(edit self, view: View, index: Int, take value: T) fails Self.Failure
   load(edit self, view: View, index: Int) -> Self.Held fails Self.Failure

@@ -1,5 +1,6 @@
 // The buffer for code outside its tests: a plain array, with the same calls as a watched one.
 
+import ./marks { Mark }
 import ./scratch_buffer { Scratch }
 import ./views { Lease, View }
 
@@ -38,6 +39,14 @@ pub Unwatched<T> is Scratch<T> {
   }
 
   fn release(edit self, _view: View) fails nothing {}
+
+  fn mark(self) -> Mark {
+    claim result.buffer_name is none
+
+    marks.after(none, 0)
+  }
+
+  fn rewind(edit self, _mark: Mark) fails nothing {}
 
   fn get(edit self, view: View, index: Int) -> T fails nothing { @cells[view.plain_cell(index)] }
 

@@ -3,6 +3,7 @@
 must only panic explicitly
 
 import ./faults { Access, Action, Call, CellRecord, Fault, Origin, Problem, Region, Stamp }
+import ./marks { Mark }
 import ./reports { Fate, Report, UnreadWrite }
 import ./scratch_buffer { Scratch }
 import ./views { Lease, View }
@@ -349,6 +350,20 @@ pub Watched<T> is Scratch<T> {
 
     @remove_regions_inside(view.lease.region_id)
     @remove_region(view.lease.region_id)
+  }
+
+  // Returns a mark of this moment, for `rewind`. It doesn't count as a call.
+  fn mark(self) -> Mark { marks.after(@name, @slots.size) }
+
+  // Releases every region that was carved since the mark, and is still there.
+  fn rewind(edit self, mark: Mark) fails Fault {
+    @now.number += 1
+    if mark.buffer_name != @name { fail @record(:foreign_mark, :rewind(mark), none, none) }
+
+    // A region is newer than those around it, so the newest has none inside.
+    for id in reverse mark.carve_count..@slots.size {
+      if @slots[id].released is none { @remove_region(id) }
+    }
   }
 
   // Reads a value in order to use it.
