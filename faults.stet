@@ -104,6 +104,7 @@ pub type Problem =
   | stale_value(Origin)  // The value is from a cell that wasn't written in its current generation.
   | stale_view           // The view's region has been reset since the view was made.
   | released(Stamp)      // The view's region was released, at this moment.
+  | forgotten            // A rewind has forgotten the view's region, so the fault can't name it.
   | foreign_view         // The view is from another buffer.
   | neighbor             // The cell belongs to another region.
   | outside_view         // The index is outside the view, though the cell is in the same region.
@@ -181,6 +182,7 @@ fn Fault.problem_text(self) -> Text {
     :stale_value(_) => "needs a value that was stale"
     :stale_view => "goes through a view from before a reset"
     :released(stamp) => "goes through a view whose region was released by {stamp}"
+    :forgotten => "goes through a view whose region was forgotten by a rewind"
     :foreign_view => "goes through a view from another buffer"
     :neighbor => "strays into another region"
     :outside_view => "strays out of the view"

@@ -23,7 +23,7 @@ pub Unwatched<T> is Scratch<T> {
       panic("a region has to fit in the buffer")
     }
 
-    views.whole(none, Lease { region_id: 0, generation: 1, start, size })
+    views.whole(none, Lease { region_id: 0, serial: 0, generation: 1, start, size })
   }
 
   fn carve_inner(edit self, view: View, name: Str, first: Int, size: Int) -> View fails nothing {

@@ -1,8 +1,9 @@
 // Views, which say where a run of cells is. A view holds no values and borrows nothing, so code can
 // keep as many as it likes, and passes one to its buffer with each call.
 
-// The whole region that a view was cut from, as it was when the view was made.
-internal data Lease { region_id: Size, generation: Int, start: Size, size: Size }
+// The whole region that a view was cut from, as it was when the view was made. After a rewind,
+// a new region may get the same id, but never the same serial number.
+internal data Lease { region_id: Size, serial: Int, generation: Int, start: Size, size: Size }
 
 // Evenly spaced cells in one region. Index 0 is the cell `start`, and each is `stride` past the
 // last.
@@ -134,7 +135,9 @@ pub spec fn View.region_has(self, cell: Int) -> Bool { @lease.covers(cell) }
 internal spec fn Lease.covers(self, cell: Int) -> Bool { @start <= cell < @start + @size }
 
 pub spec fn View.shares_region(self, other: View) -> Bool {
-  @buffer_name == other.buffer_name and @lease.region_id == other.lease.region_id
+  @buffer_name == other.buffer_name
+    and @lease.region_id == other.lease.region_id
+    and @lease.serial == other.lease.serial
 }
 
 // Whether this has all the cells of the other view's region, in order.

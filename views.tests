@@ -1,5 +1,5 @@
 fn ten_cells_from_100() -> View {
-  whole(none, Lease { region_id: 0, generation: 1, start: 100, size: 10 })
+  whole(none, Lease { region_id: 0, serial: 0, generation: 1, start: 100, size: 10 })
 }
 
 fn cells_of(view: View) -> List<Int> {

@@ -45,8 +45,9 @@ fn hand_over<T: Copy + Owned>(edit entries: [Entry<T>?], outer: Region, handover
 // A copy of garbage doesn't count, since nothing of worth is lost with it.
 fn Entry.is_unread(self) -> Bool { not @was_read and @content is :value(_) }
 
-// A region keeps its slot for good, so that no later region can be mistaken for it.
+// A region keeps its slot until a rewind forgets it, even once it's released.
 type Slot {
+  serial: Int,  // How many regions were ever carved before it. No later one can be mistaken for it.
   region: Frozen<Region>,
   parent_id: Size?,
   child_ids: Set<Size> = Set(),  // The regions that were carved from it, and aren't released.
@@ -60,7 +61,8 @@ pub unique type Watched<T: Copy + Owned> {
   pub readonly name: Frozen<Text>?,
   entries: List<Entry<T>?>,
   owners: List<Size?>,  // For each cell, the position in `slots` of its innermost region.
-  slots: List<Slot>,
+  slots: List<Slot>,    // Oldest first.
+  carve_count: Int,     // It counts the regions that have been forgotten too.
   now: Stamp,
   pub readonly faults: List<Fault>,
   replaced: List<UnreadWrite>,  // The unread writes that are no longer in `entries`.
@@ -210,6 +212,7 @@ pub fn Watched.new(size: Size, name: Str = "") -> Watched<T> {
     entries: List.filled(size, none),
     owners: List.filled(size, none),
     slots: [],
+    carve_count: 0,
     now: Stamp { number: 0, step: Frozen.of(Text("start")) },
     faults: [],
     replaced: [],
@@ -353,16 +356,20 @@ pub Watched<T> is Scratch<T> {
   }
 
   // Returns a mark of this moment, for `rewind`. It doesn't count as a call.
-  fn mark(self) -> Mark { marks.after(@name, @slots.size) }
+  fn mark(self) -> Mark { marks.after(@name, @carve_count) }
 
-  // Releases every region that was carved since the mark, and is still there.
+  // Releases every region that was carved since the mark, and is still there. Then it forgets
+  // them, and those that were already released. Their views never work again.
   fn rewind(edit self, mark: Mark) fails Fault {
     @now.number += 1
     if mark.buffer_name != @name { fail @record(:foreign_mark, :rewind(mark), none, none) }
 
     // A region is newer than those around it, so the newest has none inside.
-    for id in reverse mark.carve_count..@slots.size {
-      if @slots[id].released is none { @remove_region(id) }
+    while @slots.last() is some(newest) and newest.serial >= mark.carve_count {
+      decreases @slots.size
+
+      if newest.released is none { @remove_region(@slots.size - 1) }
+      _ = @slots.pop()
     }
   }
 
@@ -562,6 +569,8 @@ fn Watched.add_region(edit self, name: Str, start: Size, size: Size, parent_id: 
   proved require every cell in start..start + size { @owners[cell] == parent_id }
 
   region_id = @slots.size
+  serial = @carve_count
+  @carve_count += 1
   region = Region {
     name,
     generation: 1,
@@ -573,6 +582,7 @@ fn Watched.add_region(edit self, name: Str, start: Size, size: Size, parent_id: 
   }
 
   @slots.push(Slot {
+    serial,
     region: Frozen.of(region),
     parent_id,
     outer_ids: proof_only(ids_around(@slots, parent_id)),
@@ -580,7 +590,7 @@ fn Watched.add_region(edit self, name: Str, start: Size, size: Size, parent_id: 
 
   if parent_id is some(id) { @slots[id].child_ids.add(region_id) }
   @owners[start..start + size].fill(region_id)
-  views.whole(@name, Lease { region_id, generation: 1, start, size })
+  views.whole(@name, Lease { region_id, serial, generation: 1, start, size })
 }
 
 // Releases a region that has none inside it.
@@ -700,20 +710,31 @@ fn Watched.carving_problem(self, view: View, first: Int, size: Int) -> Problem? 
 }
 
 fn Watched.view_problem(self, view: View) -> Problem? {
-  if not @knows(view) { return :foreign_view }
+  if not @knows(view) {
+    return if @has_forgotten(view) { :forgotten } else { :foreign_view }
+  }
+
   slot = @slots[view.lease.region_id]
   if slot.released is some(stamp) { return :released(stamp) }
   if view.lease.generation < slot.region.generation { :stale_view } else { none }
 }
 
-// Whether this buffer could have given out the view.
+// Whether this buffer could have given out the view, and still has its region's slot.
 fn Watched.knows(self, view: View) -> Bool {
   lease = view.lease
-  region = @slots.get(lease.region_id)?.region else return false
+  slot = @slots.get(lease.region_id) else return false
   view.buffer_name == @name
-    and region.start == lease.start
-    and region.size == lease.size
-    and region.generation >= lease.generation
+    and slot.serial == lease.serial
+    and slot.region.start == lease.start
+    and slot.region.size == lease.size
+    and slot.region.generation >= lease.generation
+}
+
+// Whether this buffer once carved the view's region, and no longer has its slot.
+fn Watched.has_forgotten(self, view: View) -> Bool {
+  view.buffer_name == @name
+    and view.lease.serial < @carve_count
+    and @slots.get(view.lease.region_id)?.serial != view.lease.serial
 }
 
 // Keeps a fault, since the code under test may catch the failure, and returns it.

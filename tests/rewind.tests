@@ -150,3 +150,71 @@ test "a rewind undoes no reset or release of an older region, and ends no older 
   expect scratch.get(gone, 0) fails Fault { problem: :released(_), .. }
   expect owners(scratch) == "work work work work - - left other"
 }
+
+test "a view of a forgotten region never works again, even after the same carve" {
+  var (scratch, work) = with_work("front")
+  mark = scratch.mark()
+  is_inner = each(false, true)
+  old_view = if is_inner { scratch.carve_inner(work, "a", 0, 2) } else { scratch.carve("a", 4, 2) }
+  if each(false, true) { scratch.release(old_view) }
+  scratch.rewind(mark)
+  expect scratch.get(old_view, 0) fails Fault { problem: :forgotten, region: none, .. }
+
+  view = if is_inner { scratch.carve_inner(work, "a", 0, 2) } else { scratch.carve("a", 4, 2) }
+  scratch.set(view, 0, 1)
+  held = scratch.load(view, 0)
+  expect view != old_view
+  expect scratch.get(old_view, 0) fails _
+  expect scratch.set(old_view.slice(0, 1), 0, 2) fails _
+  expect scratch.load(old_view, 0) fails _
+  expect scratch.store(old_view, 1, held) fails _
+  expect scratch.carve_inner(old_view, "deep", 0, 1) fails _
+  expect scratch.reset(old_view) fails _
+  expect scratch.release(old_view) fails _
+  expect scratch.faults.all(fault => fault.problem is :forgotten and fault.region is none)
+  expect scratch.get(view, 0) == 1
+}
+
+test "a fault for a forgotten region's view names only what the cell knows" {
+  var (scratch, _) = with_work("front")
+  mark = scratch.mark()
+  a = scratch.carve("a", 4, 2)
+  scratch.set(a, 1, 5)
+  scratch.rewind(mark)
+  _ = scratch.carve("b", 4, 2)
+
+  expect scratch.get(a, 1) fails _
+  expect "{scratch.faults[0]}" == """
+    call 6 in step "start": get at index 1 of a view of size 2 goes through a view whose region was forgotten by a rewind
+      cell 5 belongs to front/b (generation 1, 2 cells from 4)
+      its last write: set front/a[1] (cell 5, generation 1), call 3 in step "start"
+    """
+}
+
+test "a value or an origin outlasts the region that a rewind forgets" {
+  var (scratch, work) = with_work()
+  mark = scratch.mark()
+  left = scratch.carve_inner(work, "left", 0, 2)
+  scratch.set(left, 0, 5)
+  held = scratch.load(left, 0)
+  scratch.store(work, 3, scratch.load(left, 1))
+  scratch.rewind(mark)
+
+  expect scratch.use(held) == 5
+  expect scratch.get(work, 3) fails Fault { problem: :unwritten(_), .. }
+  expect "{scratch.faults[0]}".contains("origin: load work/left[1] (cell 1, generation 1), call 5")
+}
+
+test "a rewind ends a nest of any depth, whose last write can then be replaced" {
+  var (scratch, work) = with_work(), innermost = work
+  mark = scratch.mark()
+  for _ in 0..200_000 { innermost = scratch.carve_inner(innermost, "inner", 0, 4) }
+  scratch.set(innermost, 0, 1)
+  expect scratch.get(innermost, 0) == 1
+  scratch.rewind(mark)
+
+  expect scratch.get(innermost, 0) fails Fault { problem: :forgotten, .. }
+  expect scratch.get(work, 0) fails Fault { problem: :stale_value(_), .. }
+  scratch.set(work, 0, 2)
+  expect scratch.get(work, 0) == 2
+}
