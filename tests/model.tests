@@ -3,14 +3,14 @@
 // number: a view is a list of cells, and a reset visits every view and cell that it affects.
 import random
 import scratch_buffer { Access, Action, Call, CellRecord, Fate, Fault, Held, Origin, Problem }
-import scratch_buffer { OuterRegion, Region, Scratch, Stamp, UnreadWrite, View, Watched }
+import scratch_buffer { Mark, OuterRegion, Region, Scratch, Stamp, UnreadWrite, View, Watched }
 
 const buffer_size = 8
 
 // A run has a buffer for each of these, and begins with the first.
 const buffer_names: List<Text?> = [none, "front", "back"]
 
-// A Pick chooses among the latest views or held values, counting back.
+// A Pick chooses among the latest views, held values or marks, counting back.
 type Pick = Int where 0 <= it <= 3
 type Buffer = Int where 0 <= it <= 2
 type Small = Int where -1 <= it <= 5
@@ -18,12 +18,14 @@ type Stride = Int where -2 <= it <= 5
 
 type Step =
   | name
-  | switch(Buffer)  // The next steps go to this buffer, with the views and held values so far.
+  | switch(Buffer)  // The next steps go to this buffer, with the views, held values and marks.
   | carve(Small, Small)
   | carve_inner(Pick, Small, Small)
   | cut(Pick, Small, Stride, Small)
   | reset(Pick)
   | release(Pick)
+  | mark
+  | rewind(Pick)
   | get(Pick, Small)
   | set(Pick, Small)
   | load(Pick, Small)
@@ -39,7 +41,15 @@ type Meaning = good(Int) | garbage(Access, Access?, List<Access>)
 type Outcome = done | value(Int) | values(List<Int>) | refused(Fault)
 
 // `around` has every region that it's inside, outermost first.
-data ModelRegion { current: Region, around: List<Int> = [], released: Stamp? = none }
+data ModelRegion {
+  current: Region,
+  around: List<Int> = [],
+  released: Stamp? = none,
+  is_forgotten: Bool = false,
+}
+
+// `older` has every region that had been carved when the mark was taken.
+data ModelMark { real: Mark, buffer_name: Text?, older: List<Int> }
 
 // `first` and `stride` are for what `cells` can't say, such as where a stray index leads.
 data ModelView {
@@ -72,6 +82,7 @@ data Model {
   regions: List<ModelRegion> = [],
   views: List<ModelView> = [],
   held: List<(Held<Int>, Meaning)> = [],
+  marks: List<ModelMark> = [],
   writes: List<ModelWrite> = [],
   faults: List<Fault> = [],
 }
@@ -127,6 +138,7 @@ fn Model.refuse(edit self, problem: Problem, call: Call, view: ModelView?, cell:
 fn Model.enter(edit self, call: Call, view: ModelView, cell: Int?) fails Fault {
   @now.number += 1
   if view.buffer_name != @name { fail @refuse(:foreign_view, call, none, cell) }
+  if @regions[view.region].is_forgotten { fail @refuse(:forgotten, call, none, cell) }
   if view.is_alive { return }
   problem: Problem = match @regions[view.region].released {
     some(stamp) => :released(stamp)
@@ -215,6 +227,20 @@ fn Model.release(edit self, view: ModelView) fails Fault {
   @enter(:release(view.real), view, none)
   @end(view.region)
   @regions[view.region].released = @now
+}
+
+fn Model.rewind(edit self, mark: ModelMark) fails Fault {
+  @now.number += 1
+  if mark.buffer_name != @name { fail @refuse(:foreign_mark, :rewind(mark.real), none, none) }
+  for region in 0..@regions.size {
+    if mark.older.has(region) { continue }
+    if @regions[region].released is none {
+      @end(region)
+      @regions[region].released = @now
+    }
+
+    @regions[region].is_forgotten = true
+  }
 }
 
 fn Model.access(edit self, action: Action, view: ModelView, index: Int) -> Access fails Fault {
@@ -371,6 +397,15 @@ fn take_step(
       view = try picked(model.views, pick)
       (ending_of(() => scratch.release(view.real)), ending_of(() => model.release(view)))
     }
+    :mark => {
+      older = List.filled_by(model.regions.size, region => Int(region))
+      model.marks.push(ModelMark { real: scratch.mark(), buffer_name: model.name, older })
+      none
+    }
+    :rewind(pick) => {
+      mark = try picked(model.marks, pick)
+      (ending_of(() => scratch.rewind(mark.real)), ending_of(() => model.rewind(mark)))
+    }
     :get(pick, index) => {
       view = try picked(model.views, pick)
       actual = outcome_of(() => :value(scratch.get(view.real, index)))
@@ -435,6 +470,7 @@ fn expect_agreement(steps: [Step]) {
     if step is :switch(next) {
       models[next].views = replace(edit models[current].views, [])
       models[next].held = replace(edit models[current].held, [])
+      models[next].marks = replace(edit models[current].marks, [])
       current = next
       continue
     }
@@ -537,6 +573,49 @@ test "buffers that are carved alike agree with the model as views and values pas
   }
 
   expect_agreement(steps)
+}
+
+test "the buffer agrees with the model as it rewinds, to its own marks and to others'" (seed: u64) {
+  has_other_buffers = each(false, true)
+  var rng = random.new(seed), steps: List<Step> = [:carve(1, 5), :fill(0)]
+  for _ in 0..200 {
+    steps.push(match rng.below(16) {
+      0 | 1 => :mark
+      2 => :rewind(rng.below(4))
+      3 | 4 => likely_inner_carve(edit rng)
+      5 if has_other_buffers => :switch(rng.below(3))
+      else => likely_step(edit rng)
+    })
+  }
+
+  expect_agreement(steps)
+}
+
+// Every run of four of these calls, and then a read of every cell through each of the latest views.
+// Random runs seldom lend the same cells again after a rewind, or end a region between two marks.
+test "the buffer agrees with the model on every short run of marks, rewinds and other endings" {
+  calls: List<List<Step>> = [
+    [:mark],
+    [:rewind(0)],
+    [:rewind(1)],
+    [:carve(4, 2), :fill(0)],
+    [:carve_inner(0, 1, 1), :fill(0)],
+    [:carve_inner(1, 1, 1), :fill(0)],
+    [:reset(1), :fill(0)],
+    [:release(0)],
+    [:release(1)],
+  ]
+
+  var reads = List<Step>()
+  for pick in 0..4 {
+    for index in 0..3 { reads.push(:get(pick, index)) }
+  }
+
+  setup: List<Step> = [:carve(1, 3), :fill(0), :mark, :carve_inner(0, 1, 2), :fill(0)]
+  start = setup + calls[each(0..calls.size)] + calls[each(0..calls.size)]
+  for third in calls {
+    for fourth in calls { expect_agreement(start + third + fourth + reads) }
+  }
 }
 
 // Random runs seldom copy one value more than a few times.
