@@ -1,12 +1,13 @@
 // Laws about whole runs of calls. This file is only here for its proofs, and users can't import it.
 
 import ./faults { Origin }
+import ./marks { Mark }
 import ./scratch_buffer { Scratch }
 import ./unwatched { Unwatched }
 import ./views { View }
 import ./watched { Held, Watched }
 
-// Any call that changes a buffer. A Size picks one of the views or held values made so far.
+// Any call that changes a buffer. A Size picks one of the views, held values or marks made so far.
 pub type Command =
   | step(Text)
   | carve(Text, Int, Int)
@@ -14,6 +15,8 @@ pub type Command =
   | cut(Size, Int, Int, Int)
   | reset(Size)
   | release(Size)
+  | mark
+  | rewind(Size)
   | get(Size, Int)
   | set(Size, Int, Int)
   | load(Size, Int)
@@ -30,6 +33,7 @@ pub fn reads_match_a_plain_array(size: Size, filler: Int, commands: [Command]) -
 
   var watched = Watched<Int>.new(size), plain = Unwatched<Int>.new(size, filler)
   var views = List<Twins<View, View>>(), helds = List<Twins<Held<Int>, Int>>()
+  var taken = List<Twins<Mark, Mark>>()
   for command in commands {
     invariant every cell, plain_value in plain.cells {
       if watched.meaning(cell) is :value(value) { value == plain_value }
@@ -68,6 +72,11 @@ pub fn reads_match_a_plain_array(size: Size, filler: Int, commands: [Command]) -
         :release(pick) => if views.get(pick) is some(view) {
           watched.release(view.watched)
           plain.release(view.plain)
+        }
+        :mark => taken.push(Twins { watched: watched.mark(), plain: plain.mark() })
+        :rewind(pick) => if taken.get(pick) is some(mark) {
+          watched.rewind(mark.watched)
+          plain.rewind(mark.plain)
         }
         :get(pick, index) => if views.get(pick) is some(view) {
           if watched.get(view.watched, index) != plain.get(view.plain, index) { return false }
@@ -134,12 +143,14 @@ pub fn access_plainly(
   plain.store(view.plain, index, plain.use(plain.load(view.plain, index)))
 }
 
-pub fn end_plainly(edit plain: Unwatched<Int>, view: View, step: Str) -> View {
+pub fn end_plainly(edit plain: Unwatched<Int>, view: View, step: Str, mark: Mark) -> View {
   proved require view.generation() < Int.max_value()
   claim never panics
   claim result.generation() == view.generation() + 1
 
   plain.step(step)
+  _ = plain.mark()
+  plain.rewind(mark)
   plain.release(view)
   plain.reset(view)
 }

@@ -72,6 +72,11 @@ pub unique type Watched<T: Copy + Owned> {
 
   claim is_nested(@slots)
 
+  // Serial numbers rise with each carve, so the regions since any mark are the last in `slots`.
+  claim every id, slot in @slots {
+    slot.serial < @carve_count and every older in 0..id { @slots[older].serial < slot.serial }
+  }
+
   // A cell's owner is the innermost of the regions that hold it and haven't been released. So two
   // of those can only overlap if one is inside the other.
   claim every slot in @slots { slot.region.start + slot.region.size <= @owners.size }
@@ -113,15 +118,18 @@ pub unique type Watched<T: Copy + Owned> {
 
   claim lists_each_once(@replaced)
 
-  // A view that has ended stays that way, and only a reset or a release can end one.
+  // A view that has ended stays that way, and only a reset, a release or a rewind can end one.
   claim every pub method {
     every view: View {
       if (old self).has_ended(view) { @has_ended(view) }
     }
   }
 
-  claim every pub method except [reset, release] { @keeps_views(old self) }
-  claim every pub method { @keeps_nesting(old self) }
+  claim every pub method except [reset, release, rewind] { @keeps_views(old self) }
+  claim every pub method except [rewind] { @keeps_nesting(old self) }
+
+  // No call moves a region to the other side of a mark.
+  claim every pub method { @carve_count >= old @carve_count }
 
   // Each call that fails adds a fault, and none is ever changed or removed.
   claim every pub method {
@@ -143,23 +151,23 @@ pub unique type Watched<T: Copy + Owned> {
 
   claim every pub method { @entries.size == old @entries.size and @name == old @name }
 
-  // Only a write, an inner carve, a reset or a release changes what a cell means, and not if it's
-  // refused.
+  // Only a write, an inner carve, a reset, a release or a rewind changes what a cell means, and not
+  // if it's refused.
   claim every pub method {
     if fails { @keeps_cells(old self, 0, 0) }
   }
-  claim every pub method except [set, store, carve_inner, reset, release] {
+  claim every pub method except [set, store, carve_inner, reset, release, rewind] {
     @keeps_cells(old self, 0, 0)
   }
 
-  // Only a carve or a release changes which cells are free, and not if it's refused.
-  claim every pub method except [carve, release] { @keeps_free_cells(old self, 0, 0) }
+  // Only a carve, a release or a rewind changes which cells are free, and not if it's refused.
+  claim every pub method except [carve, release, rewind] { @keeps_free_cells(old self, 0, 0) }
   claim every pub method {
     if fails { @keeps_free_cells(old self, 0, 0) }
   }
 
   // Only a call that makes or ends a region changes who owns a cell, and not if it's refused.
-  claim every pub method except [carve, carve_inner, reset, release] {
+  claim every pub method except [carve, carve_inner, reset, release, rewind] {
     @keeps_owners(old self, 0, 0)
   }
   claim every pub method {
@@ -172,9 +180,9 @@ pub unique type Watched<T: Copy + Owned> {
     if fails { @keeps_last_writes(old self, none) }
   }
 
-  // Only a read, a write, an inner carve, a reset or a release changes the unread writes, and not
-  // if it's refused.
-  claim every pub method except [get, load, set, store, carve_inner, reset, release] {
+  // Only a read, a write, an inner carve, a reset, a release or a rewind changes the unread
+  // writes, and not if it's refused.
+  claim every pub method except [get, load, set, store, carve_inner, reset, release, rewind] {
     @keeps_unread(old self)
   }
   claim every pub method {
@@ -239,6 +247,7 @@ pub Watched<T> is Scratch<T> {
       every index: Int { result.position(index) == start + index }
     }
 
+    claim if succeeds { (old self).mark().is_before(result) }
     claim if succeeds { @is_outermost(result) and @gives_cells_to(result, old self) }
     claim @keeps_free_cells(old self, start, size)
     claim if succeeds {
@@ -285,6 +294,7 @@ pub Watched<T> is Scratch<T> {
       }
     }
 
+    claim if succeeds { (old self).mark().is_before(result) }
     claim if succeeds { @wipes_only_region_of(result, old self) }
     claim if succeeds { @discards_unread_in_region_of(result, :lent, old self) }
 
@@ -356,16 +366,33 @@ pub Watched<T> is Scratch<T> {
   }
 
   // Returns a mark of this moment, for `rewind`. It doesn't count as a call.
-  fn mark(self) -> Mark { marks.after(@name, @carve_count) }
+  fn mark(self) -> Mark {
+    claim result.buffer_name == @name
+    claim every view: View {
+      if @is_live(view) { not result.is_before(view) }
+    }
+
+    marks.after(@name, @carve_count)
+  }
 
   // Releases every region that was carved since the mark, and is still there. Then it forgets
   // them, and those that were already released. Their views never work again.
   fn rewind(edit self, mark: Mark) fails Fault {
+    claim succeeds == (mark.buffer_name == @name)
+    claim terminates
+    claim if fails { @keeps_views(old self) and @keeps_nesting(old self) }
+    claim if succeeds { @forgets_only_regions_since(mark, old self) }
+    claim if succeeds { @ends_only_regions_since(mark, old self) }
+    claim if succeeds { @wipes_only_regions_since(mark, old self) }
+    claim if succeeds { @discards_unread_in_regions_since(mark, old self) }
+
     @now.number += 1
     if mark.buffer_name != @name { fail @record(:foreign_mark, :rewind(mark), none, none) }
 
     // A region is newer than those around it, so the newest has none inside.
+    spec before = self
     while @slots.last() is some(newest) and newest.serial >= mark.carve_count {
+      invariant @only_rewound_toward(mark, before)
       decreases @slots.size
 
       if newest.released is none { @remove_region(@slots.size - 1) }
@@ -847,6 +874,22 @@ spec fn Watched.only_removed_inside(self, outer_id: Size, before: Watched<T>) ->
     }
 }
 
+// Nothing has changed, except that some regions since the mark have been released and forgotten.
+spec fn Watched.only_rewound_toward(self, mark: Mark, before: Watched<T>) -> Bool {
+  identical(self, Watched { ..before, slots: @slots, owners: @owners, entries: @entries })
+    and @entries.size == before.entries.size
+    and @is_left_of(before)
+    and (every id in @slots.size..before.slots.size { before.slots[id].serial >= mark.carve_count })
+    and every cell, last in @entries {
+      is_same_or_given_back(last, before.entries[cell])
+        and if before.owners[cell] is some(id) and id >= @slots.size {
+          @meaning(cell) is :blank
+        } else {
+          @owners[cell] == before.owners[cell] and identical(last, before.entries[cell])
+        }
+    }
+}
+
 // Whether these cells are all in the buffer, and in no region.
 pub spec fn Watched.has_room(self, start: Int, size: Int) -> Bool {
   start >= 0
@@ -910,10 +953,56 @@ pub spec fn Watched.is_inside(self, view: View, outer: View) -> Bool {
   @slots.get(view.lease.region_id) is some(slot) and slot.is_inside(outer.lease.region_id)
 }
 
-// Every region that there was is inside the same ones as before.
+// Every region that there was is still remembered, and is inside the same ones as before.
 pub spec fn Watched.keeps_nesting(self, before: Watched<T>) -> Bool {
   before.slots.size <= @slots.size and every id, slot in before.slots {
-    @slots[id].parent_id == slot.parent_id and identical(@slots[id].outer_ids, slot.outer_ids)
+    @slots[id].serial == slot.serial
+      and @slots[id].parent_id == slot.parent_id
+      and identical(@slots[id].outer_ids, slot.outer_ids)
+  }
+}
+
+// Every region that's remembered is just as it was before, apart from which ones are inside it.
+spec fn Watched.is_left_of(self, before: Watched<T>) -> Bool {
+  before.keeps_nesting(self) and every id, slot in @slots {
+    identical(slot.region, before.slots[id].region)
+      and identical(slot.released, before.slots[id].released)
+  }
+}
+
+// How many regions it remembers, whether or not they've been released.
+pub spec fn Watched.region_count(self) -> Int { @slots.size }
+
+// It remembers just the regions from before the mark, and those are as they were.
+pub spec fn Watched.forgets_only_regions_since(self, mark: Mark, before: Watched<T>) -> Bool {
+  @is_left_of(before)
+    and every id, slot in before.slots { (id < @slots.size) == (slot.serial < mark.carve_count) }
+}
+
+// Of the views that were live before, those of the regions since the mark have ended, and no
+// others.
+pub spec fn Watched.ends_only_regions_since(self, mark: Mark, before: Watched<T>) -> Bool {
+  every view: View {
+    if before.is_live(view) {
+      if mark.is_before(view) { @has_ended(view) } else { @is_live(view) }
+    }
+  }
+}
+
+// Whether the cell's owner was carved since the mark.
+pub spec fn Watched.is_taken_since(self, mark: Mark, cell: Int) -> Bool {
+  0 <= cell < @owners.size and @owners[cell] is some(id) and @slots[id].serial >= mark.carve_count
+}
+
+// No region since the mark holds a cell, and those that they held are blank. No other cell changes.
+pub spec fn Watched.wipes_only_regions_since(self, mark: Mark, before: Watched<T>) -> Bool {
+  every cell in 0..@owners.size {
+    not @is_taken_since(mark, cell)
+      and if before.is_taken_since(mark, cell) {
+        @meaning(cell) is :blank
+      } else {
+        @owners[cell] == before.owners[cell] and identical(@meaning(cell), before.meaning(cell))
+      }
   }
 }
 
@@ -922,17 +1011,22 @@ pub spec fn Watched.is_live(self, view: View) -> Bool {
   lease = view.lease
   slot = @slots.get(lease.region_id) else return false
   view.buffer_name == @name
+    and slot.serial == lease.serial
     and slot.released is none
     and slot.region.generation == lease.generation
     and slot.region.start == lease.start
     and slot.region.size == lease.size
 }
 
-// Whether the view's region has been reset or released since the view was made.
+// Whether the view's region has been reset, released or forgotten since the view was made.
 pub spec fn Watched.has_ended(self, view: View) -> Bool {
-  slot = @slots.get(view.lease.region_id) else return false
+  lease = view.lease
   view.buffer_name == @name
-    and (slot.released is not none or view.lease.generation < slot.region.generation)
+    and if @slots.get(lease.region_id) is some(slot) and slot.serial == lease.serial {
+      slot.released is not none or lease.generation < slot.region.generation
+    } else {
+      lease.serial < @carve_count
+    }
 }
 
 // Of the views that were live before, those of this view's region and of the regions inside it have
@@ -1160,6 +1254,18 @@ pub spec fn Watched.discards_unread_in_region_of(
     @is_unread(write, fate)
       == if view.region_has(write.cell) and before.is_unread(write, :pending) {
         identical(fate, new_fate)
+      } else {
+        before.is_unread(write, fate)
+      }
+  }
+}
+
+// The writes that were pending in the regions since the mark are now discarded. No other changes.
+pub spec fn Watched.discards_unread_in_regions_since(self, mark: Mark, before: Watched<T>) -> Bool {
+  every write: Access, fate: Fate {
+    @is_unread(write, fate)
+      == if before.is_taken_since(mark, write.cell) and before.is_unread(write, :pending) {
+        fate is :discarded
       } else {
         before.is_unread(write, fate)
       }

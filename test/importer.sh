@@ -27,6 +27,15 @@ test "an importer can compare views" {
   expect f != f.slice(0, 3) and f != back.carve("grid", 0, 4) and f != front.reset(f)
 }
 
+test "an importer can compare marks, and rewind to one" {
+  var scratch = Watched<Int>.new(4)
+  mark = scratch.mark()
+  expect mark == scratch.mark() and mark != Watched<Int>.new(4, name: "front").mark()
+  _ = scratch.carve("grid", 0, 4)
+  scratch.rewind(mark)
+  expect scratch.carve("grid", 0, 4).size == 4
+}
+
 test "an importer can compare faults and reports" {
   front = report_of_one_fault("front")
   again = report_of_one_fault("front")
