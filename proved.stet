@@ -327,6 +327,57 @@ pub fn end_a_nest(
   views
 }
 
+// What a helper does with its caller's view, and with those that it has made. A Size picks one.
+pub type Chore =
+  | carve(Int, Int)
+  | borrow(Int, Int)
+  | carve_inner(Size, Int, Int)
+  | set(Size, Int, Int)
+  | release(Size)
+
+// The harms: a frame leaves a cell taken, a view that works or a record that takes memory, or its
+// rewind takes a region or a value from the caller. This returns the views that the helper made.
+pub fn rewind_after_a_helper(
+  edit scratch: Watched<Int>,
+  work: View,
+  chores: [Chore],
+) -> List<View> {
+  claim succeeds
+  claim scratch.region_count() == (old scratch).region_count()
+  claim scratch.keeps_owners(old scratch, 0, 0) and scratch.keeps_views(old scratch)
+  claim scratch.keeps_cells(old scratch, work.lease.start, work.lease.size)
+  claim if succeeds {
+    every view in result { scratch.has_ended(view) }
+  }
+
+  mark = scratch.mark()
+  var views = List<View>()
+  for chore in chores {
+    invariant scratch.only_added_regions_since(mark, old scratch)
+    invariant scratch.keeps_older_cells_outside(work, old scratch)
+    invariant every view in views {
+      mark.is_before(view) and (scratch.is_live(view) or scratch.has_ended(view))
+    }
+
+    {
+      match chore {
+        :carve(start, size) => views.push(scratch.carve("region", start, size))
+        :borrow(first, size) => views.push(scratch.carve_inner(work, "lent", first, size))
+        :carve_inner(pick, first, size) => if views.get(pick) is some(view) {
+          views.push(scratch.carve_inner(view, "inner", first, size))
+        }
+        :set(pick, index, value) => if views.get(pick) is some(view) {
+          scratch.set(view, index, value)
+        }
+        :release(pick) => if views.get(pick) is some(view) { scratch.release(view) }
+      }
+    } catch _ {}
+  }
+
+  scratch.rewind(mark)
+  views
+}
+
 // Any call that goes through a view.
 pub type Attempt =
   | carve_inner(Int, Int)

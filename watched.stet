@@ -970,6 +970,22 @@ spec fn Watched.is_left_of(self, before: Watched<T>) -> Bool {
   }
 }
 
+// The regions that there were are as they were, and any others were carved since the mark.
+pub spec fn Watched.only_added_regions_since(self, mark: Mark, before: Watched<T>) -> Bool {
+  before.is_left_of(self)
+    and @carve_count >= mark.carve_count
+    and every id, slot in @slots { (id < before.slots.size) == (slot.serial < mark.carve_count) }
+}
+
+// Each cell that was in a region has the same owner and meaning, unless it's in the view's region.
+pub spec fn Watched.keeps_older_cells_outside(self, view: View, before: Watched<T>) -> Bool {
+  every cell, owner in before.owners {
+    owner is none
+      or view.region_has(cell)
+      or @owners[cell] == owner and identical(@meaning(cell), before.meaning(cell))
+  }
+}
+
 // How many regions it remembers, whether or not they've been released.
 pub spec fn Watched.region_count(self) -> Int { @slots.size }
 
