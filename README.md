@@ -56,6 +56,7 @@ A test shows only the first 2,000 bytes of each of those two parts, which is roo
 | `carve_inner(view, name, first, size)` | Lends `size` cells of the view, from index `first` on, to a new region inside the view's own, and returns a view of it. |
 | `reset(view)` | Begins a new generation of the view's whole region, and returns a new view of all of it. Older views stop working, the values become stale, and every region inside it is released. |
 | `release(view)` | Ends the view's whole region and every region inside it, so that its cells can be carved again. |
+| `mark()`, `rewind(mark)` | Returns a `Mark` of this moment, or releases every region that was carved since one. |
 | `get(view, index)`, `set(view, index, value)` | Uses a value, or writes one. |
 | `load(view, index)`, `store(view, index, held)`, `use(held)` | Copies a cell without using it, as in a swap. Only `use` gives the value of what was loaded. |
 | `fill(view, value)`, `set_all(view, values)`, `get_all(view)`, `copy_all(from, to)` | The same for whole views, which may overlap in a copy. Import `Scratch` to call these. |
@@ -99,12 +100,28 @@ A `Watched` refuses an inner carve for the first of these that applies:
 3. The indexes don't fit as a slice's must (`:outside_view`).
 4. A cell is already lent (`:neighbor`). The fault has the lowest such cell, and its owner.
 
+## Marks
+A rewind cleans up after a helper that failed partway, and keeps a long run from filling the memory.
+
+```stet
+for frame in 0..frames {
+  mark = scratch.mark()
+  draw(edit scratch, work, frame) catch GaveUp {} { skipped += 1 }
+  scratch.rewind(mark)  // Releases whatever `draw` left carved.
+}
+```
+
+- Taking a mark changes nothing, and doesn't count as a call. A mark is good for any number of rewinds, in any order with other marks.
+- A rewind is one call. It releases the regions that were carved since the mark, inner ones included, and their cells, values and unread writes fare as on any release. Older regions get back the cells that they lent since, and are otherwise untouched, so no reset or release is undone.
+- A `Watched` then forgets those regions, even the ones that were already released. Only its report and its cells' values and last writes still name them. Their views never work again: the fault is `:forgotten`, says `goes through a view whose region was forgotten by a rewind`, and has no `region`.
+- Take the mark before a frame's first carve. A region from before the mark is remembered, even once it's released.
+
 ## Several buffers
-Use a view with the buffer that made it. To have that checked, give each watched buffer its own name. It then refuses every read, write, inner carve, reset and release through a view from a buffer with a different name, and the fault says `the view is from buffer front` if that one is named. Having no name differs from having one. An empty name is no name, and an `Unwatched` has none.
+Use a view with the buffer that made it. To have that checked, give each watched buffer its own name. It then refuses every read, write, inner carve, reset and release through a view from a buffer with a different name, and the fault says `the view is from buffer front` if that one is named. It refuses such a buffer's marks too (`:foreign_mark`), with `rewind was given a mark from another buffer`. Having no name differs from having one. An empty name is no name, and an `Unwatched` has none.
 
-Values may be loaded from one buffer, and stored or used in another. A report's text writes a named buffer's region as `front/grid`, so an origin says which buffer it's in. In the report's data, the region's `name` is "grid", and its `buffer_name` is "front". A view has a `buffer_name` too.
+Values may be loaded from one buffer, and stored or used in another. A report's text writes a named buffer's region as `front/grid`, so an origin says which buffer it's in. In the report's data, the region's `name` is "grid", and its `buffer_name` is "front". A view and a mark have a `buffer_name` too.
 
-**Buffers with the same name, or with none, aren't told apart.** If their regions were carved in the same order and places, each takes the other's views for its own, whatever the regions' names, and even if the first buffer has reset them.
+**Buffers with the same name, or with none, aren't told apart.** If their regions were carved in the same order and places, and rewound alike, each takes the other's views for its own, whatever the regions' names, and even if the first buffer has reset them. Each always takes the other's marks.
 
 ## What's proved
 These are proved for buffers of Int. The code is the same for other types, and one test uses Text. The claims on each call are in watched.stet and views.stet, and those on several calls are in proved.stet.
@@ -112,15 +129,20 @@ These are proved for buffers of Int. The code is the same for other types, and o
 **Correct code**
 - A carve of free cells, a slice or strided view that fits, and an access inside one of the buffer's own views whose region hasn't been reset or released, are never refused, unless they use a value that's unwritten or stale, or a cell that's lent to an inner region. A cell is free until a carve that asks for it succeeds, and again once that region is released.
 - An inner carve succeeds exactly when none of the four refusals applies, and its view has the cells that were asked for. Once it's released, the region that it was carved from has them again.
-- Over any run of calls on single cells and regions, each value that a `Watched` gives is the one that an `Unwatched` gives after the calls that were allowed. An `Unwatched` doesn't panic at a carve, an inner carve, an access, a reset, a release or a step that a `Watched` allows. A reset doesn't panic on either, however many came before, until a count overflows an Int.
+- Over any run of calls on single cells, regions and marks, each value that a `Watched` gives is the one that an `Unwatched` gives after the calls that were allowed. An `Unwatched` doesn't panic at a carve, an inner carve, an access, a reset, a release, a mark, a rewind or a step that a `Watched` allows. A reset doesn't panic on either, however many came before, until a count overflows an Int.
 
 **Mistakes**
 - Using a cell that's unwritten or stale, or a copy of one however many copies later, is a fault, which says which of the two it was. It names the read that found the cell, with its call and step, any write that was left there, the number of copies and the latest eight.
-- A view from before a reset or a release is refused by every later read, write, inner carve, reset and release in that buffer. So is a view of any region that was inside, at any depth. No other view stops working, and no cell outside the region changes.
+- A view from before a reset or a release is refused by every later read, write, inner carve, reset and release in that buffer, even once a rewind has forgotten its region. So is a view of any region that was inside, at any depth. No other view stops working, and no cell outside the region changes.
 - A cell is read or written only through views of the innermost region that holds it. A value that's read was written through that same region, in its current generation, and cells hold no usable value just after they're lent or given back.
 - A view has the name of the buffer that carved or reset it, and so does any view that's cut from it. A watched buffer with a different name refuses every read, write, inner carve, reset and release through it, as a view from another buffer. That changes none of its cells, regions or unread writes.
 - Using a copy of an unwritten or stale cell is a fault whose origin has the name of that cell's buffer, however many buffers it has passed through.
 - A view's cells are all in the view that it was cut from, regions only overlap if one is inside the other, and a write changes only the cell at its index.
+
+**Rewinds, on a `Watched`**
+- A rewind is refused exactly when the mark is from a buffer with a different name, and then changes no cell, region or unread write.
+- After a rewind, no region that was carved since the mark holds a cell or is remembered, and their views never work again. The cells that they held have no usable value, and the unread writes that were still there are discarded. Older regions' views still work, and every other cell keeps its owner and its value.
+- If a frame takes a mark, carves, writes to and releases regions of its own, and rewinds, then every cell is back with the owner that it had, and the buffer remembers as many regions as it did before.
 
 **Reports**
 - Every call that a buffer refuses adds the fault that it fails with to the report, with its own number and step. No fault is ever changed or removed, and `check` fails with the report exactly when there is one.
@@ -133,14 +155,16 @@ These are proved for buffers of Int. The code is the same for other types, and o
 - `get_all` returns the view's values, and is refused exactly when a `get` of one of them would be.
 
 ### What's only tested
-- **Against a slow model** (tests/model.tests), on generated runs over one or three buffers, on short runs of inner carves, resets and releases, and on copies between any two small views:
+- **Against a slow model** (tests/model.tests), on generated runs over one or three buffers, on short runs of inner carves, resets, releases, marks and rewinds, and on copies between any two small views:
   - which value or origin `copy_all` leaves in each cell, the order in which a call on a whole view works, and what it leaves if it's refused partway;
-  - a fault's other details: which kind of stray or old view it was, which call released its region, which refusal an inner carve gets, the call's arguments, and the region and cell that it names;
+  - a fault's other details: which kind of stray, old view or refused mark it was, which call released its region, which refusal an inner carve gets, the call's arguments, and the region and cell that it names;
   - the names of regions and of those around them, and the owner that `inspect` gives.
-- **By examples:** all of a report's text, with the buffers' names and the regions' paths in it; the costs of depth and of a reset, by tests that would run out of time; a sort of 65,536 items within 10 seconds (test/sort_time.sh); `Watched.run`, the name that it gives its buffer, and what a test shows of it (test/run_output.sh); `==`, also from an importer (test/importer.sh); what a buffer does with a view from another that has the same name or none; and on an `Unwatched`, `size`, the calls on whole views, and the panic at leaving the array.
+- **By examples:** all of a report's text, with the buffers' names and the regions' paths in it; the costs of depth and of a reset, by tests that would run out of time; a sort of 65,536 items within 10 seconds (test/sort_time.sh); 5 million frames that rewind within 10 seconds, with or without 100,000 older regions (test/frames_time.sh), and that frames add nothing to a buffer's size in memory (bench/frames.tests); `Watched.run`, the name that it gives its buffer, and what a test shows of it (test/run_output.sh); `==`, also from an importer (test/importer.sh); what a buffer does with a view or a mark from another that has the same name or none; and on an `Unwatched`, `size`, the calls on whole views, and the panic at leaving the array.
 
 ### What's checked at run time
-The proofs about a `Watched` cover calls that return. Apart from `run`, it's written to panic only if a count of calls, generations or copies overflows an Int, or if a view has a cell outside its region, which is checked on every access. An `Unwatched` checks each index against its array.
+The proofs about a `Watched` cover calls that return. Apart from `run`, it's written to panic only if a count of calls, carves, generations or copies overflows an Int, or if a view has a cell outside its region, which is checked on every access. An `Unwatched` checks each index against its array.
 
 ## Cost
-On a million Ints (bench/main.stet), an `Unwatched` is as fast as a List, and a `Watched` takes about 20 ns an access and 70 bytes a cell. An access takes no longer at greater depth, and cutting a view allocates nothing. Resetting a region with none inside takes constant time, and otherwise a pass over the cells of each one that it releases. A report's text takes a step for each name in the path of each unread write: 65,536 of them at a depth of 1,000 took a second. A view takes 64 bytes and shares its buffer's name, so it isn't `Plain`, and a List of views takes a pass to drop. Every fault, region and unread write is kept for the report, so memory grows with those: a run with 5 million unread writes took 1 GB.
+On a million Ints (bench/main.stet), an `Unwatched` is as fast as a List, and a `Watched` takes about 20 ns an access and 70 bytes a cell. An access takes no longer at greater depth, and cutting a view allocates nothing. Resetting a region with none inside takes constant time, and otherwise a pass over the cells of each one that it releases. A report's text takes a step for each name in the path of each unread write: 65,536 of them at a depth of 1,000 took a second. A view takes 72 bytes and shares its buffer's name, so it isn't `Plain`, and a List of views takes a pass to drop. Every fault and unread write is kept for the report, and every region until a rewind forgets it, so memory grows with those: a run with 5 million unread writes took 1 GB.
+
+A rewind takes a step for each region that it forgets, and a pass over the cells of each one that it releases, however many older ones there are. On a `Watched`, 5 million frames that each carve two regions and rewind (bench/frames.stet) took 0.6 seconds, and peaked at under 1 MB, as 1,000 frames did. On an `Unwatched`, a rewind does nothing.
