@@ -124,39 +124,53 @@ Values may be loaded from one buffer, and stored or used in another. A report's 
 **Buffers with the same name, or with none, aren't told apart.** If their regions were carved in the same order and places, and rewound alike, each takes the other's views for its own, whatever the regions' names, and even if the first buffer has reset them. Each always takes the other's marks.
 
 ## What's proved
-These are proved for buffers of Int. The code is the same for other types, and one test uses Text. The claims on each call are in watched.stet and views.stet, and those on several calls are in proved.stet.
+These limits apply to all the rules below:
+- They're proved for buffers of Int. The code is the same for other types, and one test uses Text.
+- They're about a `Watched`, unless they name an `Unwatched`, which catches none of these mistakes.
+- They're about calls on single cells, regions and marks. For `fill`, `set_all`, `get_all` and `copy_all`, only the rules under "Whole views" are proved.
+- They're about a report's data. Its text, and `Watched.run`, are only tested.
+- A buffer may take a view or a mark for its own if it's from one with the same name, or if neither has a name.
+
+A view is *live* until its region is next reset or released, and then it has *ended*. A release may come from a rewind, or from resetting or releasing an outer region. The claims on each call are in watched.stet and views.stet, and those on several calls are in proved.stet.
 
 **Correct code**
-- A carve of free cells, a slice or strided view that fits, and an access inside one of the buffer's own views whose region hasn't been reset or released, are never refused, unless they use a value that's unwritten or stale, or a cell that's lent to an inner region. A cell is free until a carve that asks for it succeeds, and again once that region is released.
-- An inner carve succeeds exactly when none of the four refusals applies, and its view has the cells that were asked for. Once it's released, the region that it was carved from has them again.
-- Over any run of calls on single cells, regions and marks, each value that a `Watched` gives is the one that an `Unwatched` gives after the calls that were allowed. An `Unwatched` doesn't panic at a carve, an inner carve, an access, a reset, a release, a mark, a rewind or a step that a `Watched` allows. A reset doesn't panic on either, however many came before, until a count overflows an Int.
+- A carve of free cells is never refused. A cell is free until it's carved, and again once its outermost region is released.
+- A slice or a strided view that fits is never refused.
+- An access inside a live view is refused only if the cell is lent to an inner region, or if it uses a value that's unwritten or stale.
+- An inner carve succeeds exactly when none of its four refusals applies, and its view has the cells that were asked for. Once it's released, the region that it was carved from has them again.
+- Give an `Unwatched` the calls that a `Watched` allowed, and it reads the same values, without a panic.
+- A reset doesn't panic on either buffer, however many came before, until a count overflows an Int.
 
 **Mistakes**
-- Using a cell that's unwritten or stale, or a copy of one however many copies later, is a fault, which says which of the two it was. It names the read that found the cell, with its call and step, any write that was left there, the number of copies and the latest eight.
-- A view from before a reset or a release is refused by every later read, write, inner carve, reset and release in that buffer, even once a rewind has forgotten its region. So is a view of any region that was inside, at any depth. No other view stops working, and no cell outside the region changes.
-- A cell is read or written only through views of the innermost region that holds it. A value that's read was written through that same region, in its current generation, and cells hold no usable value just after they're lent or given back.
-- A view has the name of the buffer that carved or reset it, and so does any view that's cut from it. A watched buffer with a different name refuses every read, write, inner carve, reset and release through it, as a view from another buffer. That changes none of its cells, regions or unread writes.
-- Using a copy of an unwritten or stale cell is a fault whose origin has the name of that cell's buffer, however many buffers it has passed through.
+- Using a cell that's unwritten or stale is a fault, which says which of the two it was. So is using a copy of one, however many loads and stores later.
+- That fault names the read that found the cell, with its call, step and buffer, however many buffers the copy has passed through. It also has any write that was left in the cell, the number of copies and the latest eight.
+- A reset or a release ends the views of its region, and of every region inside it at any depth. It ends no other view, and changes no cell outside the region.
+- A view that has ended never works again in its buffer, even once a rewind has forgotten its region.
+- A cell is read or written only through views of the innermost region that holds it. A value that's read was written through that same region, in its current generation. Cells hold no usable value just after they're lent or given back.
+- A view has the name of the buffer that carved or reset it, and so does any view that's cut from it. A buffer with a different name refuses every call through it, as a view from another buffer, and changes no cell, region or unread write.
 - A view's cells are all in the view that it was cut from, regions only overlap if one is inside the other, and a write changes only the cell at its index.
 
-**Rewinds, on a `Watched`**
+**Rewinds**
 - A rewind is refused exactly when the mark is from a buffer with a different name, and then changes no cell, region or unread write.
-- After a rewind, no region that was carved since the mark holds a cell or is remembered, and their views never work again. The cells that they held have no usable value, and the unread writes that were still there are discarded. Older regions' views still work, and every other cell keeps its owner and its value.
-- If a frame takes a mark, carves, writes to and releases regions of its own, and rewinds, then every cell is back with the owner that it had, and the buffer remembers as many regions as it did before.
+- After a rewind, no region that was carved since the mark holds a cell or is remembered, and their views never work again. The cells that they held have no usable value, and the unread writes that were still there are discarded.
+- Every other cell keeps its owner and its value, and older regions' live views stay live.
+- Say that a frame takes a mark, then carves, writes to and releases regions of its own, and rewinds. Every cell is then back with the owner that it had, and the buffer remembers as many regions as it did before. That its memory doesn't grow is only tested.
 
 **Reports**
-- Every call that a buffer refuses adds the fault that it fails with to the report, with its own number and step. No fault is ever changed or removed, and `check` fails with the report exactly when there is one.
-- The report lists each write of a value that was never read, once and in order, and none that was read. A `load` counts as a read, even if nothing uses it. The report says whether the write is still there, was discarded by a reset or a release, was discarded by an inner carve, or was overwritten, and then by which call.
+- Every call that a buffer refuses adds its fault to the report, with the call's number and step. No fault is ever changed or removed, and `check` fails with the report exactly when there is one. A `BadView` isn't a fault, so one that your code catches isn't reported.
+- The report lists each write of a value that was never read, once and in order, and none that was read. A `load` counts as a read, even if nothing uses it.
+- It says what became of each: it's still there, a reset or a release discarded it, an inner carve discarded it, or a call that it names overwrote it.
 - A cell's last write, as `inspect` gives it, is the latest `set` or `store` that reached the cell.
 
-**Whole views, on a `Watched`**
-- `fill`, `set_all` and `copy_all` are refused exactly when they would go through a view that the buffer refuses, past its end, or to a cell that's lent. So a copy is never refused for what its cells hold, even where its views overlap. They change no cell outside the view that they write to. With nothing to write, they accept any view.
-- `fill` leaves its value in every cell, and `set_all` leaves each value at its index, unless the stride is 0.
+**Whole views**
+- `fill`, `set_all` and `copy_all` are refused exactly when they would go through a view that the buffer refuses, past its end, or to a cell that's lent. So a copy is never refused for what its cells hold, even where its views overlap. With nothing to write, they accept any view.
+- They change no cell outside the view that they write to.
+- `fill` leaves its value in every cell, and `set_all` leaves each value at its index, unless the stride is 0. That `copy_all` copies the right values, and keeps unwritten or stale ones unusable, is only tested.
 - `get_all` returns the view's values, and is refused exactly when a `get` of one of them would be.
 
 ### What's only tested
 - **Against a slow model** (tests/model.tests), on generated runs over one or three buffers, on short runs of inner carves, resets, releases, marks and rewinds, and on copies between any two small views:
-  - which value or origin `copy_all` leaves in each cell, the order in which a call on a whole view works, and what it leaves if it's refused partway;
+  - which value or origin `copy_all` leaves in each cell, the order in which a call on a whole view works, which writes it leaves unread, and what it leaves if it's refused partway;
   - a fault's other details: which kind of stray, old view or refused mark it was, which call released its region, which refusal an inner carve gets, the call's arguments, and the region and cell that it names;
   - the names of regions and of those around them, and the owner that `inspect` gives.
 - **By examples:** all of a report's text, with the buffers' names and the regions' paths in it; the costs of depth and of a reset, by tests that would run out of time; a sort of 65,536 items within 10 seconds (test/sort_time.sh); 5 million frames that rewind within 10 seconds, with or without 100,000 older regions (test/frames_time.sh), and that frames add nothing to a buffer's size in memory (bench/frames.tests); `Watched.run`, the name that it gives its buffer, and what a test shows of it (test/run_output.sh); `==`, also from an importer (test/importer.sh); what a buffer does with a view or a mark from another that has the same name or none; and on an `Unwatched`, `size`, the calls on whole views, and the panic at leaving the array.
