@@ -39,3 +39,50 @@ These could hurt a user, but each is documented or could fairly be wanted. The w
    cells. README.md gives this cost for a rewind, but not for a carve or a release.
 5. **A report's text is slow for deep regions.** A million unread writes at a depth of 1,000 took
    9 seconds to give 6 KB. README.md gives the rate.
+
+## 2027-01-09, at 406a6e3 (a second look, mostly at how it's run)
+**I found no bug.**
+
+### What I tried
+All but the last was from a separate project that imports the package.
+- 100,000 random runs on a `Watched` and an `Unwatched` of Text side by side, with inner carves,
+  strides, rewinds and overlapping copies. All 3 million reads agreed. So did those of 2,000 runs as
+  JavaScript and as Wasm.
+- What a failing test shows: from `Watched.run` with generated inputs, `each`, tasks, `simulate`, odd
+  names, a million faults and 5 million unread writes; and from `check` and an uncaught `Fault`.
+- Cells that hold Lists, views and held values. `any Scratch<Int>`, README.md's loop with marks, a
+  report passed out of `tasks.isolated`, and `stet prove deps`, which gets no saved proofs.
+- Releasing and rewinding a nest 10 million deep, whose last write outlives it.
+- An `Unwatched` against a List. A matrix product, and filling and copying bytes, were as fast.
+- The package's own tests with `--optimized`, `--js` and `--wasm`. See 6 for the two that failed.
+
+### For the owner to decide
+These add to the five above. In 1 to 3 the test still fails, and it's the test runner that leaves the
+report out. The worst is first.
+1. **Under `stet test --optimized`, `Watched.run` shows no report.** Get an unwritten cell in a run,
+   and the test prints only `the scratch buffer was misused: {faults} {unread}`, braces and all, with
+   a line in the package. So does a program from `stet build`. `stet doc TESTS.Optimized` gives this
+   limit, but README.md doesn't, and that mode is meant for numeric code like this package's users'.
+2. **A test that ends with `check` shows raw records, or nothing.** Fill 100,000 cells of a
+   `Watched.new`, catch one stray write, and call `check()`: the test says only `a call failed here`.
+   So does an uncaught fault at a depth of 400. A small report is shown as data and not as its text,
+   at about 900 bytes a fault, on one line. README.md suggests `new` for a test with several buffers,
+   though `run` showed its report even with 5 million unread writes.
+3. **A deep region's path crowds out the origin.** In a run, nest 100 regions named "remainder", copy
+   an unwritten cell, and get the copy. The path is given in full each time, so the 2,000 bytes end
+   before the `origin:` line of this one fault. README.md says that there's room for about six.
+4. **An `Unwatched` isn't always as fast as a List.** README.md's figure is for one benchmark.
+   - A `copy_all` whose spans meet takes a second copy of its source. Shifting a million Ints by one
+     cell took 7 times as long as a loop on a List, and with 50 million floats, the peak went from
+     390 MB to 780 MB. Copying even cells to odd ones pays too, though they share no cell.
+   - `get` and `load` copy all that a cell owns, even in a swap. With two cells that each held a List
+     of 100,000, swapping them and reading an item 100,000 times took 3.7 seconds, and on a List
+     under 1 ms.
+5. **`==` on marks differs between the buffers, and isn't in README.md.** Take a mark `m`, and carve.
+   `scratch.mark() == m` is then false on a `Watched`, even after a rewind to `m`, and true on an
+   `Unwatched`. So code that asks this to see whether a helper carved anything takes one branch in
+   its tests and the other when it ships, with no fault.
+6. **As JavaScript or Wasm, a deep fault can run out of stack.** At a depth of 10,000, though not
+   3,000, `expect scratch.get(view, 0) fails Fault { … }` stops with `Depth` on both, and so does `==`
+   on reports as JavaScript, where README.md says 2 to 3 million. Two of the package's own tests, both
+   200,000 deep, stop with `Depth` there. Catching such a fault and printing it works.
