@@ -1,12 +1,7 @@
 # Notes
 
 ## Open questions about the spec
-- A rewind forgets regions "as if they had never been carved". Should their views then work again,
-  once the same cells are carved again? That would break rules 3 and 10, so I've kept the rules, and
-  those views are refused for good.
-- What should that fault say? A region that was really never carved gives `a view from another
-  buffer`, which would send its reader after the wrong bug. So it says `goes through a view whose
-  region was forgotten by a rewind`, and names no region or call.
+None.
 
 ## Rules that must always hold
 1. Correct code is never refused, and reads exactly the values that it would get from a plain array,
@@ -30,8 +25,9 @@
     inside takes constant time.
 13. After a rewind, no region that was carved since the mark holds a cell, and older regions keep
     every value that they hadn't lent.
-14. A loop that rewinds each frame, and adds nothing to the report, takes no more memory for running
-    longer. A rewind takes no longer for there being many older regions.
+14. A loop whose frames each take a mark, make all their carves after it and rewind to it, and add
+    nothing to the report, takes no more memory for running longer. A rewind takes no longer for
+    there being many older regions.
 15. Code that never rewinds gets the answers and reports that it would if there were no marks.
 
 ## Other rules
