@@ -2,10 +2,7 @@
 # Checks what a user sees when Watched.run stops a test. Only the test runner is shown a panic's
 # values, so this writes tests that fail, and reads what the runner prints.
 set -eu
-
-mkdir -p tmp
-folder=$(mktemp -d tmp/run_output.XXXXXX)
-trap 'rm -r "$folder"' EXIT
+. test/output_helpers
 
 cat > "$folder/failing.tests" <<'END'
 import scratch_buffer { Scratch, Watched }
@@ -35,23 +32,6 @@ test "gives up" {
 
 test "many" { Watched<Int>.run(8, (edit scratch) => misuse(edit scratch, 400)) }
 END
-
-# Runs those tests with these options. They have to fail.
-run() {
-  if stet test "$folder/failing.tests" "$@" > "$folder/output" 2>&1; then
-    echo "with $*, the tests passed, though they have faults"
-    exit 1
-  fi
-}
-
-# The output has to contain the lines on standard input, together and in order.
-shows() {
-  wanted=$(cat)
-  case $(cat "$folder/output") in
-    *"$wanted"*) ;;
-    *) printf 'expected:\n%s\n\nin:\n' "$wanted"; cat "$folder/output"; exit 1 ;;
-  esac
-}
 
 run --only uncaught
 shows <<'END'
