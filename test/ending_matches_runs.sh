@@ -1,0 +1,85 @@
+#!/bin/sh
+# Ends a test on every mix of one to three buffers, each with no fault, one or 400. It has to show
+# just what a run shows of each, however much there is to say about the others.
+set -eu
+. test/output_helpers
+
+cat > "$folder/failing.tests" <<'END'
+import scratch_buffer { Watched }
+
+// Each round leaves an unread write that gets a line of its own.
+fn misuse<T: Copy + Owned>(edit scratch: Watched<T>, value: T, faults: Int) {
+  row = scratch.carve("row", 0, 4)
+  for round in 0..=faults {
+    scratch.step("round {round}")
+    scratch.set(row, 1, value)
+    if round > 0 { _ = scratch.get(row, 0) catch _ { value } }
+  }
+}
+
+fn used<T: Copy + Owned>(name: Str, value: T, faults: Int) -> Watched<T> {
+  var scratch = Watched<T>.new(8, name: name)
+  misuse(edit scratch, value, faults)
+  scratch
+}
+END
+
+# A buffer is named by its place in the mix, which decides its type, and by its number of faults.
+# This sets the type, and the arguments that give a value of it and that number.
+describe() {
+  case $1 in
+    a*) type=Int arguments="7, ${1#a}" ;;
+    b*) type=Text arguments="\"seven\", ${1#b}" ;;
+    c*) type=Bool arguments="true, ${1#c}" ;;
+  esac
+}
+
+add_ending() {
+  echo "$*" >> "$folder/mixes"
+  echo "test \"end $*\" {"
+  for buffer; do
+    describe "$buffer"
+    echo "  used<$type>(\"$buffer\", $arguments).check()"
+  done
+  echo "}"
+}
+
+{
+  for buffer in a0 a1 a400 b0 b1 b400 c0 c1 c400; do
+    describe $buffer
+    echo "test \"run $buffer\" {"
+    echo "  Watched<$type>.run(8, name: \"$buffer\", (edit s) => misuse(edit s, $arguments))"
+    echo "}"
+  done
+
+  for a in a0 a1 a400; do
+    add_ending $a
+    for b in b0 b1 b400; do
+      add_ending $a $b
+      for c in c0 c1 c400; do add_ending $a $b $c; done
+    done
+  done
+} >> "$folder/failing.tests"
+
+run -v
+
+# Prints "failed" if the test with this title did, and a line for each part of a report that it shows.
+outcome() {
+  awk -v title="failed: \"$1\"" '
+    / failed: "/ { is_wanted = index($0, title); if (is_wanted) printf "failed" }
+    /^  (logged |again:)/ || / failed: "/ { in_part = 0 }
+    is_wanted && /^  logged  [^ ]*(faults|unread)[^ ]* = / { in_part = 1; sub(/^[^=]*= /, "\n") }
+    in_part { printf "%s|", $0 }
+    END { print "" }
+  ' "$folder/output" | sed '/^$/d'
+}
+
+[ "$(outcome "run a400" | wc -l)" = 3 ]
+while read -r mix; do
+  for buffer in $mix; do outcome "run $buffer"; done |
+    awk '$0 != "failed" || !seen++' | sort > "$folder/wanted"
+  if ! outcome "end $mix" | sort | diff "$folder/wanted" -; then
+    echo "a test that ends on $mix doesn't show what their runs do"
+    exit 1
+  fi
+done < "$folder/mixes"
