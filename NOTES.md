@@ -29,6 +29,7 @@ None.
     nothing to the report, takes no more memory for running longer. A rewind takes no longer for
     there being many older regions.
 15. Code that never rewinds gets the answers and reports that it would if there were no marks.
+16. A test that ends on up to three buffers shows the count and the first fault of each that has one.
 
 ## Other rules
 - A report names a writer by the step that the code last named, which is "start" at first, and by

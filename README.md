@@ -72,9 +72,30 @@ A test shows only the first 2,000 bytes of each of those two parts, which is roo
 | `Watched<T>.run(size, code)`, `Watched<T>.run(size, name: "front", code)` | Runs the code on a new watched buffer, and returns its result, or panics with the report if there was a fault. Put `expect` around it, since one inside would end the test before the report is shown. If the code swaps the buffer for another, only the one that's left there is checked. |
 | `Watched<T>.new(size)`, `Watched<T>.new(size, name: "front")` | Makes a watched buffer, for a test that needs several or expects a fault. |
 | `report()`, `check()` | Returns the `faults` and the `unread` writes, or fails with them if there was a fault. |
+| `panic_on_faults(reports)` | Ends a test on buffers from `new`, whatever their cells' types. If any has a fault, it panics with what a run would show of each that has one. See "Ending a test". |
 | `inspect(cell)` | Returns a cell's owner, generation and last write. |
 
 A bad call fails with a `Fault`, and changes no cell, though a call on a whole view keeps what it did before the bad index. The buffer keeps the fault too, so catching it hides nothing. A write that's never read is listed, but isn't a fault. To forbid those, expect `scratch.report().unread.is_empty()`.
+
+## Ending a test
+A test shows a failure as raw records, or not at all. So don't let a `Fault` or `check()` end one, but pass each buffer's report to `panic_on_faults`. Use it in place of one run inside another too, where a fault in the inner one hides the outer one's.
+
+```stet
+import local/scratch_buffer { Watched, panic_on_faults }
+
+test "drawing only uses what it wrote" {
+  var front = Watched<Int>.new(8, name: "front"), back = Watched<Text>.new(8, name: "back")
+  draw(edit front, edit back) catch problem {
+    // The problem may be a fault, or may have been caused by one.
+    panic_on_faults([front.report(), back.report()])
+    fail problem
+  }
+
+  panic_on_faults([front.report(), back.report()])  // The code may have caught a fault.
+}
+```
+
+Put any `expect` after that. The test shows `misused`, which has the positions in the list of the reports with a fault, counting from 0. Then it shows the faults of each, and then their unread writes. With up to three such buffers, each gets 2,000 bytes for each part. Any more share the third's.
 
 ## Inner regions
 A helper that's handed one workspace can split it into regions of its own. With slices, an overlap or a leftover value would go unseen.
@@ -158,6 +179,7 @@ A view is *live* until its region is next reset or released, and then it has *en
 
 **Reports**
 - Every call that a buffer refuses adds its fault to the report, with the call's number and step. No fault is ever changed or removed, and `check` fails with the report exactly when there is one. A `BadView` isn't a fault, so one that your code catches isn't reported.
+- `panic_on_faults` panics exactly when one of its reports has a fault. What it shows is only tested.
 - The report lists each write of a value that was never read, once and in order, and none that was read. A `load` counts as a read, even if nothing uses it.
 - It says what became of each: it's still there, a reset or a release discarded it, an inner carve discarded it, or a call that it names overwrote it.
 - A cell's last write, as `inspect` gives it, is the latest `set` or `store` that reached the cell.
@@ -173,7 +195,7 @@ A view is *live* until its region is next reset or released, and then it has *en
   - which value or origin `copy_all` leaves in each cell, the order in which a call on a whole view works, which writes it leaves unread, and what it leaves if it's refused partway;
   - a fault's other details: which kind of stray, old view or refused mark it was, which call released its region, which refusal an inner carve gets, the call's arguments, and the region and cell that it names;
   - the names of regions and of those around them, and the owner that `inspect` gives.
-- **By examples:** all of a report's text, with the buffers' names and the regions' paths in it; the costs of depth and of a reset, by tests that would run out of time; a sort of 65,536 items within 10 seconds (test/sort_time.sh); 5 million frames that rewind within 10 seconds, with or without 100,000 older regions (test/frames_time.sh), and that frames add nothing to a buffer's size in memory (bench/frames.tests); `Watched.run`, the name that it gives its buffer, and what a test shows of it (test/run_output.sh); `==`, also from an importer (test/importer.sh); what a buffer does with a view or a mark from another that has the same name or none; and on an `Unwatched`, `size`, the calls on whole views, and the panic at leaving the array.
+- **By examples:** all of a report's text, with the buffers' names and the regions' paths in it; the costs of depth and of a reset, by tests that would run out of time; a sort of 65,536 items within 10 seconds (test/sort_time.sh); 5 million frames that rewind within 10 seconds, with or without 100,000 older regions (test/frames_time.sh), and that frames add nothing to a buffer's size in memory (bench/frames.tests); `Watched.run`, the name that it gives its buffer, and what a test shows of it (test/run_output.sh); what a test shows of `panic_on_faults` (test/ending_output.sh), and that it's what runs would show, on each mix of up to three buffers with no fault, one or 400 (test/ending_matches_runs.sh); `==`, also from an importer (test/importer.sh); what a buffer does with a view or a mark from another that has the same name or none; and on an `Unwatched`, `size`, the calls on whole views, and the panic at leaving the array.
 
 ### What's checked at run time
 The proofs about a `Watched` cover calls that return. Apart from `run`, it's written to panic only if a count of calls, carves, generations or copies overflows an Int, or if a view has a cell outside its region, which is checked on every access. An `Unwatched` checks each index against its array.

@@ -2,7 +2,8 @@
 
 import ./faults { Origin }
 import ./marks { Mark }
-import ./scratch_buffer { Scratch }
+import ./reports { Report }
+import ./scratch_buffer { Scratch, panic_on_faults }
 import ./unwatched { Unwatched }
 import ./views { View }
 import ./watched { Held, Watched }
@@ -163,6 +164,14 @@ pub fn reset_watched(edit watched: Watched<Int>, view: View) -> View {
   claim if succeeds { result.generation() == view.generation() + 1 }
 
   watched.reset(view)
+}
+
+// `panic_on_faults` claims that it returns only if there's no fault. This says that it then does.
+pub fn end_a_clean_test(all: [Report]) {
+  proved require every report in all { report.faults.is_empty() }
+  claim never panics
+
+  panic_on_faults(all)
 }
 
 // A cell of a view.

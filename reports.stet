@@ -25,6 +25,13 @@ Section is Shown {
   fn text(self) -> Text { ([@heading].list() + @lines).join("\n") }
 }
 
+// Sections that have to share one of a panic's values.
+internal data Sections { all: [Section] }
+
+Sections is Shown {
+  fn text(self) -> Text { @all.map(section => "{section}").join("\n") }
+}
+
 internal fn Report.fault_section(self) -> Section {
   Section {
     heading: @faults.size.with_noun("fault", "faults"),

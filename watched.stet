@@ -549,8 +549,8 @@ pub fn Watched.report(self) -> Report {
   Report { faults: @faults, unread }
 }
 
-// Fails with the report if there has been any fault, even one that was caught. End a test with
-// this.
+// Fails with the report if there has been any fault, even one that was caught. A test shows little
+// of a failure, so end one with `panic_on_faults` instead.
 pub fn Watched.check(self) fails Report {
   claim succeeds == @faults.is_empty()
   claim if fails Report(report) { identical(report, @report()) }

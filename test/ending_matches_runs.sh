@@ -5,7 +5,7 @@ set -eu
 . test/output_helpers
 
 cat > "$folder/failing.tests" <<'END'
-import scratch_buffer { Watched }
+import scratch_buffer { Watched, panic_on_faults }
 
 // Each round leaves an unread write that gets a line of its own.
 fn misuse<T: Copy + Owned>(edit scratch: Watched<T>, value: T, faults: Int) {
@@ -37,10 +37,12 @@ describe() {
 add_ending() {
   echo "$*" >> "$folder/mixes"
   echo "test \"end $*\" {"
+  echo "  panic_on_faults(["
   for buffer; do
     describe "$buffer"
-    echo "  used<$type>(\"$buffer\", $arguments).check()"
+    echo "    used<$type>(\"$buffer\", $arguments).report(),"
   done
+  echo "  ])"
   echo "}"
 }
 

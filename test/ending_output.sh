@@ -4,27 +4,48 @@ set -eu
 . test/output_helpers
 
 cat > "$folder/failing.tests" <<'END'
-import scratch_buffer { Fault, Scratch, Watched }
+import scratch_buffer { Fault, Scratch, Watched, panic_on_faults }
 
 test "one buffer" {
   var scratch = Watched<Int>.new(100_001)
   row = scratch.carve("row", 0, 100_000)
   scratch.fill(row, 1)
   scratch.set(row, 100_000, 1) catch Fault { .. } {}
-  scratch.check()
+  panic_on_faults([scratch.report()])
 }
 
-fn draw(edit front: Watched<Int>, edit back: Watched<Text>) {
+data OutOfPaper {}
+
+fn draw(edit front: Watched<Int>, edit back: Watched<Text>, gives_up: Bool) {
   a = front.carve("a", 0, 4)
   for _ in 0..400 { _ = front.get(a, 0) catch _ { 0 } }
+  if gives_up { fail OutOfPaper {} }
   _ = back.get(back.carve("b", 0, 4), 1)
 }
 
-test "two buffers" {
+// This is written as README.md shows.
+fn try_drawing(gives_up: Bool) {
   var front = Watched<Int>.new(8, name: "front"), back = Watched<Text>.new(8, name: "back")
-  draw(edit front, edit back) catch Fault { .. } {}
-  front.check()
-  back.check()
+  draw(edit front, edit back, gives_up) catch problem {
+    panic_on_faults([front.report(), back.report()])
+    fail problem
+  }
+
+  panic_on_faults([front.report(), back.report()])
+}
+
+test "two buffers" { try_drawing(false) }
+
+test "gives up" { try_drawing(true) }
+
+test "six buffers" {
+  panic_on_faults(List.filled_by(6, position => {
+    var scratch = Watched<Int>.new(1, name: "buffer {position}")
+    one = scratch.carve("one", 0, 1)
+    if position != 1 { _ = scratch.get(one, 0) catch _ { 0 } }
+    scratch.set(one, 0, 7)
+    scratch.report()
+  }))
 }
 END
 
@@ -49,3 +70,20 @@ END
 shows <<'END'
   origin: get back/b[1] (cell 1, generation 1), call 2 in step "start"
 END
+
+# The code's own failure doesn't hide the faults that it caught.
+run --only "gives up"
+shows <<'END'
+400 faults
+END
+
+# Buffers after the third share its space, and one with no fault is left out.
+run --only "six buffers"
+shows <<'END'
+misused = [0, 2, 3, 4, 5]
+END
+for position in 0 2 3 4 5; do
+  echo "  origin: get buffer $position/one[0] (cell 0, generation 1)" | shows
+  echo "step \"start\": 1 write to buffer $position/one[0] (region at cell 0)" | shows
+done
+[ "$(grep -c "buffer 1" "$folder/output")" = 0 ]

@@ -1,5 +1,5 @@
 import runtime
-import scratch_buffer { Watched }
+import scratch_buffer { Watched, panic_on_faults }
 import sim
 import tasks
 
@@ -28,4 +28,12 @@ test "a fault causes a panic, whether or not it's caught" {
   })) fails tasks.StopReport { .. }
 
   expect runtime.last_stop() is some(stop) and stop.message.contains("buffer was misused")
+}
+
+test "a test that ends on buffers with no fault passes, even with writes that are never read" {
+  var front = Watched<Int>.new(8, name: "front"), back = Watched<Text>.new(8, name: "back")
+  front.set(front.carve("a", 0, 4), 0, 7)
+  back.set(back.carve("b", 0, 4), 1, "seven")
+  expect panic_on_faults([front.report(), back.report()]) succeeds
+  expect panic_on_faults([]) succeeds
 }
