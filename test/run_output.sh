@@ -31,6 +31,15 @@ test "gives up" {
 }
 
 test "many" { Watched<Int>.run(8, (edit scratch) => misuse(edit scratch, 400)) }
+
+test "deep" {
+  Watched<Int>.run(8, (edit scratch) => {
+    var view = scratch.carve("remainder", 0, 4)
+    for _ in 0..99 { view = scratch.carve_inner(view, "remainder", 0, 4) }
+    scratch.store(view, 1, scratch.load(view, 0))
+    _ = scratch.get(view, 1)
+  })
+}
 END
 
 run --only uncaught
@@ -69,6 +78,13 @@ END
 shows <<'END'
 1 write was never read
 step "work": 1 write to row[1] (region at cell 0), still in the buffer
+END
+
+# A deep region's path leaves room for the origin.
+run --only deep
+shows <<'END'
+  origin: load remainder/(91 more)/remainder/remainder/remainder/remainder/remainder/remainder/remainder/remainder[0] (cell 0, generation 1), call 101 in step "start"
+  copied by: store remainder/(91 more)/
 END
 
 # When several tests fail, README.md says that -v shows each one's report.

@@ -184,3 +184,16 @@ test "the text tells which cells had unread writes, whatever the regions are nam
 
   expect texts.size == 729
 }
+
+test "text shortens a path of over ten names, and the data keeps them all" {
+  var scratch = Watched<Int>.new(4, name: "front"), view = scratch.carve("a", 0, 4)
+  for name in "b c d e f g h i j".words() { view = scratch.carve_inner(view, name, 0, 4) }
+  scratch.set(view, 0, 7)
+  expect "{scratch.report()}".contains(" front/a/b/c/d/e/f/g/h/i/j[0] ")
+
+  scratch.set(scratch.carve_inner(view, "k", 0, 4), 1, 7)
+  report = scratch.report()
+  expect "{report}".lines().last()
+    == `step "start": 1 write to front/a/(2 more)/d/e/f/g/h/i/j/k[1] (region at cell 0), still in the buffer`
+  expect report.unread[1].write.region.outer_names().join(" ") == "a b c d e f g h i j"
+}
