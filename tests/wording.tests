@@ -1,4 +1,4 @@
-import scratch_buffer { Watched }
+import scratch_buffer { View, Watched }
 
 fn first_lines(scratch: Watched<Int>) -> List<Text> {
   scratch.faults.map(fault => Text("{fault}".cut('\n').0))
@@ -196,4 +196,58 @@ test "text shortens a path of over ten names, and the data keeps them all" {
   expect "{report}".lines().last()
     == `step "start": 1 write to front/a/(2 more)/d/e/f/g/h/i/j/k[1] (region at cell 0), still in the buffer`
   expect report.unread[1].write.region.outer_names().join(" ") == "a b c d e f g h i j"
+}
+
+// The innermost of a nest of regions that have these names, and all of the buffer's cells.
+fn nest(edit scratch: Watched<Int>, names: [Text]) -> View {
+  var view = scratch.carve(names[0], 0, scratch.size())
+  for name in names[1..] { view = scratch.carve_inner(view, name, 0, view.size) }
+  view
+}
+
+// A report in which every line that can name a region names the innermost of a nest.
+fn report_from_inside(buffer_name: Str, names: [Text]) -> Text {
+  var scratch = Watched<Int>.new(2, name: buffer_name)
+  var view = nest(edit scratch, names)
+  scratch.set(view, 0, 7)
+  view = scratch.reset(view)
+  scratch.store(view, 1, scratch.load(view, 0))
+  expect scratch.get(view, 1) fails _
+  "{scratch.report()}"
+}
+
+test "every line gives the same path, whole or shortened, at any depth" {
+  (buffer_name, prefix) = each(("", ""), ("front", "front/"))
+  suffix = each("", "/2")  // A name is one name, whatever is in it.
+  for depth in List.filled_by(30, index => index + 1) + [1008, 1009, 12_345].list() {
+    names = List.filled_by(depth, index => "r{index}{suffix}")
+    path = if depth <= 10 {
+      names.join("/")
+    } else {
+      "{names[0]}/({depth - 9} more)/{names[depth - 8..].join("/")}"
+    }
+
+    lines = report_from_inside(buffer_name, names).lines().map(line => Text(line))
+    naming = lines.filter(line => line.contains("r0"))
+    expect naming.size == 7
+    for line in naming {
+      expect line.contains(" {prefix}{path}[") or line.contains(" {prefix}{path} (")
+    }
+  }
+}
+
+test "unread writes share a line exactly when their paths are shown alike" {
+  changed = each(0..12)
+  var scratch = Watched<Int>.new(2), names = List.filled(12, Text("same"))
+  for index in 0..2 {
+    mark = scratch.mark()
+    scratch.set(nest(edit scratch, names), index, 7)
+    scratch.rewind(mark)
+    names[changed] = "other"
+  }
+
+  text = "{scratch.report()}"
+  is_left_out = 1 <= changed <= 3
+  expect text.count("2 writes to ") == if is_left_out { 1 } else { 0 }
+  expect text.count("1 write to ") == if is_left_out { 0 } else { 2 }
 }
