@@ -114,6 +114,7 @@ An inner region does all that a region does, and may hold others to any depth. b
 - No value passes in or out. What the cells held is stale once they're lent, and again once they're given back. An unread write that's lost by lending is listed as `discarded by an inner carve`, and its fate is `:lent`.
 - A release gives the cells back to the region that they were carved from. Resetting or releasing any region releases every region inside it, and their views are refused as released by that call.
 - A report's text names an inner region by its path, as in `work/left[2]`, where the 2 counts from the start of `left`. In the data, its `name` is "left", and `outer_names()` returns `["work"]`, outermost first.
+- In text, a path of over 10 names gives its first, how many are left out, and its last 8, as in `a/(2 more)/d/e/f/g/h/i/j/k`. A buffer's name goes in front, and isn't counted. The data keeps every name.
 
 A `Watched` refuses an inner carve for the first of these that applies:
 1. The view has ended, or is from another buffer.

@@ -40,8 +40,27 @@ pub fn Region.outer_names(self) -> List<Text> {
 
 // What a report's text calls the region.
 internal fn Region.full_name(self) -> Text {
-  path = if @parent is none { @name } else { "{@outer_names().join("/")}/{@name}" }
+  path = if @parent is some(parent) { "{parent.shown_path()}/{@name}" } else { @name }
   if @buffer_name is some(buffer) { "{buffer}/{path}" } else { path }
+}
+
+// A test cuts a report short, so a whole path of any length could crowd out a fault's origin.
+const longest_whole_path = 10
+const last_names_shown = 8
+
+// The part of an inner region's path that comes before its own name, if this is its parent.
+fn OuterRegion.shown_path(self) -> Text {
+  var names: List<Str> = [@name], outermost: read OuterRegion = self, path_size = 2
+  while outermost.parent is some(outer) {
+    outermost = outer.value
+    path_size += 1
+    if path_size <= longest_whole_path { names.push(outermost.name) }
+  }
+
+  names.reverse()
+  if path_size <= longest_whole_path { return names.join("/") }
+  left_out = path_size - 1 - last_names_shown
+  "{outermost.name}/({left_out} more)/{names.last_items(last_names_shown - 1).join("/")}"
 }
 
 pub type Action = get | set | load | store

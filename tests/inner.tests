@@ -235,10 +235,10 @@ test "regions nest to any depth" {
   expect scratch.get(innermost, 7) == 9
   expect scratch.get(work, 7) fails Fault { problem: :neighbor, .. }
   expect scratch.get(views[500], 7) fails Fault { problem: :neighbor, .. }
-  expect has_line(
-    scratch.faults[0],
-    "cell 7 belongs to work{"/inner".repeat(depth)} (generation 1, 8 cells from 0)",
-  )
+  path = "work/({depth - 8} more){"/inner".repeat(8)}"
+  expect has_line(scratch.faults[0], "cell 7 belongs to {path} (generation 1, 8 cells from 0)")
+  expect scratch.faults[0].cell?.owner?.outer_names().join("/")
+    == "work{"/inner".repeat(depth - 1)}"
 
   scratch.release(views[1])
   expect scratch.get(innermost, 7) fails _
