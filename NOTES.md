@@ -30,6 +30,7 @@ None.
     there being many older regions.
 15. Code that never rewinds gets the answers and reports that it would if there were no marks.
 16. A test that ends on up to three buffers shows the count and the first fault of each that has one.
+17. However deep its regions are, a test shows its first fault's origin, if no name has over 20 bytes.
 
 ## Other rules
 - A report names a writer by the step that the code last named, which is "start" at first, and by

@@ -94,7 +94,8 @@ pub fn panic_on_faults(all: [Report]) {
   }
 
   // A test cuts each value short by itself, so a buffer with its own can't be crowded out. But a
-  // panic has a fixed number of values, so any buffers after the third share its two.
+  // panic has a fixed number of values, so any buffers after the third share its two. The faults
+  // come first, since the unread writes may take too long to word.
   match misused.size {
     0 => {}
     1 => panic("a scratch buffer was misused: {misused} {faults[0]} {unread[0]}")
