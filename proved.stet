@@ -8,7 +8,8 @@ import ./unwatched { Unwatched }
 import ./views { View }
 import ./watched { Held, Watched }
 
-// Any call that changes a buffer. A Size picks one of the views, held values or marks made so far.
+// Any call that changes a buffer, or a comparison of two marks. A Size picks one of the views, held
+// values or marks made so far.
 pub type Command =
   | step(Text)
   | carve(Text, Int, Int)
@@ -18,6 +19,7 @@ pub type Command =
   | release(Size)
   | mark
   | rewind(Size)
+  | compare(Size, Size)
   | get(Size, Int)
   | set(Size, Int, Int)
   | load(Size, Int)
@@ -27,14 +29,18 @@ pub type Command =
 // What the same call returned on a watched buffer and on a plain array.
 pub data Twins<W, P> { watched: W, plain: P }
 
+// Both buffers' marks of one moment, and how many carves had succeeded by then.
+data Marks { watched: Mark, plain: Mark, carves: Int }
+
 // Runs the commands on a watched buffer, and those that it allows on a plain array too. Every value
-// that's read is the same in both, whatever the array held at first.
+// that's read is the same in both, whatever the array held at first. And in both, two marks are
+// equal exactly when no region was carved between them.
 pub fn reads_match_a_plain_array(size: Size, filler: Int, commands: [Command]) -> Bool {
   claim result
 
   var watched = Watched<Int>.new(size), plain = Unwatched<Int>.new(size, filler)
   var views = List<Twins<View, View>>(), helds = List<Twins<Held<Int>, Int>>()
-  var taken = List<Twins<Mark, Mark>>()
+  var taken = List<Marks>(), carves = 0
   for command in commands {
     invariant every cell, plain_value in plain.cells {
       if watched.meaning(cell) is :value(value) { value == plain_value }
@@ -45,21 +51,34 @@ pub fn reads_match_a_plain_array(size: Size, filler: Int, commands: [Command]) -
       if held.watched.meaning() is :value(value) { value == held.plain }
     }
 
+    invariant watched.mark().carve_count == carves and plain.mark() == watched.mark()
+    invariant every mark in taken {
+      mark.watched.buffer_name is none
+        and mark.watched.carve_count == mark.carves
+        and mark.plain == mark.watched
+    }
+
     {
       match command {
         :step(name) => {
           watched.step(name)
           plain.step(name)
         }
-        :carve(name, start, count) => views.push(Twins {
-          watched: watched.carve(name, start, count),
-          plain: plain.carve(name, start, count),
-        })
+        :carve(name, start, count) => {
+          views.push(Twins {
+            watched: watched.carve(name, start, count),
+            plain: plain.carve(name, start, count),
+          })
+
+          carves += 1
+        }
         :carve_inner(pick, name, first, count) => if views.get(pick) is some(view) {
           views.push(Twins {
             watched: watched.carve_inner(view.watched, name, first, count),
             plain: plain.carve_inner(view.plain, name, first, count),
           })
+
+          carves += 1
         }
         :cut(pick, first, stride, count) => if views.get(pick) is some(view) {
           views.push(Twins {
@@ -74,10 +93,16 @@ pub fn reads_match_a_plain_array(size: Size, filler: Int, commands: [Command]) -
           watched.release(view.watched)
           plain.release(view.plain)
         }
-        :mark => taken.push(Twins { watched: watched.mark(), plain: plain.mark() })
+        :mark => taken.push(Marks { watched: watched.mark(), plain: plain.mark(), carves })
         :rewind(pick) => if taken.get(pick) is some(mark) {
           watched.rewind(mark.watched)
           plain.rewind(mark.plain)
+        }
+        :compare(pick, other_pick) => if taken.get(pick) is some(mark)
+            and taken.get(other_pick) is some(other) {
+          should_be_equal = mark.carves == other.carves
+          if (mark.watched == other.watched) != should_be_equal { return false }
+          if (mark.plain == other.plain) != should_be_equal { return false }
         }
         :get(pick, index) => if views.get(pick) is some(view) {
           if watched.get(view.watched, index) != plain.get(view.plain, index) { return false }
