@@ -5,7 +5,7 @@ None.
 
 ## Rules that must always hold
 1. Correct code is never refused, and reads exactly the values that it would get from a plain array,
-   so it reads the same on both kinds of buffer.
+   so it reads the same on both kinds of buffer. It compares one buffer's marks alike on both too.
 2. I can copy a cell that's unwritten or stale, but using it, or any copy of it, is always reported
    with the cell and the named buffer that it first came from, however many buffers it has been in.
 3. A view from before its region was reset or released never works again, even after a rewind
@@ -42,8 +42,8 @@ None.
 - A rewind undoes no reset or release. A region that was carved before the mark is an older one,
   even if it was reset since.
 - A mark stands for the number of regions that its buffer had ever carved. So a watched buffer takes
-  a namesake's mark for its own of that number. An `Unwatched` counts none, so its marks rewind an
-  unnamed `Watched` to the start.
+  a namesake's mark for its own of that number. An `Unwatched` counts its carves too, and is a
+  namesake of any unnamed `Watched`.
 - A cell is stale, and not unwritten, if anything was ever written to it, even a copy of garbage.
 - An origin lists the latest 8 copies of its value, and counts the earlier ones.
 - A copy of an unwritten or stale cell is never listed as an unread write.

@@ -62,6 +62,8 @@ A test shows only the first 2,000 bytes of each of those two parts, which is roo
 | `fill(view, value)`, `set_all(view, values)`, `get_all(view)`, `copy_all(from, to)` | The same for whole views, which may overlap in a copy. Import `Scratch` to call these. |
 | `step(name)` | Names the work that the next calls do. |
 
+Two `Unwatched` buffers are equal when their cells are, whatever they have carved. One can't be a key of a Map or a Set, but its `cells` can.
+
 | On a view | |
 |-|-|
 | `slice(first, count)`, `strided(first, stride, count)` | Returns a part of the view, or fails with `BadView` if that doesn't fit. A stride may be negative or 0, and a strided view of no cells always fits. |
@@ -134,6 +136,7 @@ for frame in 0..frames {
 ```
 
 - Taking a mark changes nothing, and doesn't count as a call. A mark is good for any number of rewinds, in any order with other marks.
+- On both kinds of buffer, two marks of one buffer are equal exactly when it carved no region between them, inner or not. A rewind doesn't undo that, so a mark from before a carve never equals one from after it. Marks of two buffers are equal if the buffers have the same name, or none, and had made as many carves.
 - A rewind is one call. It releases the regions that were carved since the mark, inner ones included, and their cells, values and unread writes fare as on any release. Older regions get back the cells that they lent since, and are otherwise untouched, so no reset or release is undone.
 - A `Watched` then forgets those regions, even the ones that were already released. Only its report and its cells' values and last writes still name them. Their views never work again: the fault is `:forgotten`, says `goes through a view whose region was forgotten by a rewind`, and has no `region`.
 - Take the mark before a frame's first carve. A region from before the mark is remembered, even once it's released.
@@ -160,7 +163,8 @@ A view is *live* until its region is next reset or released, and then it has *en
 - A slice or a strided view that fits is never refused.
 - An access inside a live view is refused only if the cell is lent to an inner region, or if it uses a value that's unwritten or stale.
 - An inner carve succeeds exactly when none of its four refusals applies, and its view has the cells that were asked for. Once it's released, the region that it was carved from has them again.
-- Give an `Unwatched` the calls that a `Watched` allowed, and it reads the same values, without a panic.
+- Give an `Unwatched` the calls that a `Watched` allowed, and it reads the same values, without a panic, until its count of carves overflows an Int.
+- In such a run, on both buffers, two marks are equal exactly when no carve succeeded between them. That's proved for a `Watched` with no name.
 - A reset doesn't panic on either buffer, however many came before, until a count overflows an Int.
 
 **Mistakes**
@@ -199,7 +203,7 @@ A view is *live* until its region is next reset or released, and then it has *en
 - **By examples:** all of a report's text, with the buffers' names and the regions' paths in it; the costs of depth and of a reset, by tests that would run out of time; a sort of 65,536 items within 10 seconds (test/sort_time.sh); 5 million frames that rewind within 10 seconds, with or without 100,000 older regions (test/frames_time.sh), and that frames add nothing to a buffer's size in memory (bench/frames.tests); `Watched.run`, the name that it gives its buffer, and what a test shows of it (test/run_output.sh); what a test shows of `panic_on_faults` (test/ending_output.sh), and that it's what runs would show, on each mix of up to three buffers with no fault, one or 400 (test/ending_matches_runs.sh); that a test shows the first origin at depths of up to 200,000 (test/deep_output.sh and slow/deep_writes.sh); `==`, also from an importer (test/importer.sh); what a buffer does with a view or a mark from another that has the same name or none; and on an `Unwatched`, `size`, the calls on whole views, and the panic at leaving the array.
 
 ### What's checked at run time
-The proofs about a `Watched` cover calls that return. Apart from `run`, it's written to panic only if a count of calls, carves, generations or copies overflows an Int, or if a view has a cell outside its region, which is checked on every access. An `Unwatched` checks each index against its array.
+The proofs about a `Watched` cover calls that return. Apart from `run`, it's written to panic only if a count of calls, carves, generations or copies overflows an Int, or if a view has a cell outside its region, which is checked on every access. An `Unwatched` checks each index against its array, and that its count of carves fits an Int.
 
 ## Cost
 On a million Ints (bench/main.stet), an `Unwatched` is as fast as a List, and a `Watched` takes about 20 ns an access and 70 bytes a cell. An access takes no longer at greater depth, and cutting a view allocates nothing. Resetting a region with none inside takes constant time, and otherwise a pass over the cells of each one that it releases. A report's text takes a step for each name in the path of each unread write: 65,536 of them at a depth of 1,000 took 0.15 seconds. At a depth of 200,000, with an unread write at each level, that outlasts a test's time limit, and the test shows only the faults. A view takes 72 bytes and shares its buffer's name, so it isn't `Plain`, and a List of views takes a pass to drop. Every fault and unread write is kept for the report, and every region until a rewind forgets it, so memory grows with those: a run with 5 million unread writes took 1 GB.

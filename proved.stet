@@ -133,9 +133,11 @@ pub fn reads_match_a_plain_array(size: Size, filler: Int, commands: [Command]) -
 }
 
 // That law is about calls that return. These say that the plain array doesn't panic at any call
-// that a watched buffer allows.
+// that a watched buffer allows. They have the same count of carves, so neither allows one past an
+// Int.
 pub fn carve_plainly(edit plain: Unwatched<Int>, watched: Watched<Int>, start: Int, size: Int) {
   proved require plain.cells.size == watched.size() and watched.has_room(start, size)
+  proved require plain.mark().carve_count < Int.max_value()
   claim never panics
 
   _ = plain.carve("region", start, size)
@@ -150,6 +152,7 @@ pub fn lend_plainly(
 ) {
   proved require plain.cells.size == watched.size() and view.watched.has_same_cells(view.plain)
   proved require watched.can_lend(view.watched, first, size)
+  proved require plain.mark().carve_count < Int.max_value()
   claim never panics
 
   _ = plain.carve_inner(view.plain, "region", first, size)

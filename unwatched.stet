@@ -5,10 +5,17 @@ import ./scratch_buffer { Scratch }
 import ./views { Lease, View }
 
 // It keeps no records, so the only mistake that it notices is leaving the array, which panics.
-pub type Unwatched<T: Copy + Owned> { pub readonly cells: List<T> }
+pub type Unwatched<T: Copy + Owned> {
+  pub readonly cells: List<T>,
+  carve_count: Int,  // This is only so that its marks compare as a watched buffer's do.
+}
+
+Unwatched<T: Equal> is Equal {
+  fn equals(self, other: Self) -> Bool { @cells == other.cells }
+}
 
 pub fn Unwatched.new(size: Size, filler: T) -> Unwatched<T> {
-  Unwatched { cells: List.filled(size, filler) }
+  Unwatched { cells: List.filled(size, filler), carve_count: 0 }
 }
 
 pub Unwatched<T> is Scratch<T> {
@@ -23,6 +30,7 @@ pub Unwatched<T> is Scratch<T> {
       panic("a region has to fit in the buffer")
     }
 
+    @carve_count += 1
     views.whole(none, Lease { region_id: 0, serial: 0, generation: 1, start, size })
   }
 
@@ -43,7 +51,7 @@ pub Unwatched<T> is Scratch<T> {
   fn mark(self) -> Mark {
     claim result.buffer_name is none
 
-    marks.after(none, 0)
+    marks.after(none, @carve_count)
   }
 
   fn rewind(edit self, _mark: Mark) fails nothing {}

@@ -12,7 +12,7 @@ cp "$package/package.stet" .
 stet add "$package" local/scratch_buffer
 
 cat > main.stet <<'END'
-import local/scratch_buffer { Fault, Report, Watched }
+import local/scratch_buffer { Fault, Report, Unwatched, Watched }
 
 fn report_of_one_fault(name: Str) -> Report {
   var scratch = Watched<Int>.new(4, name: name)
@@ -34,6 +34,12 @@ test "an importer can compare marks, and rewind to one" {
   _ = scratch.carve("grid", 0, 4)
   scratch.rewind(mark)
   expect scratch.carve("grid", 0, 4).size == 4
+}
+
+test "an importer can compare unwatched buffers, by their cells alone" {
+  var carved = Unwatched<Int>.new(4, 0)
+  _ = carved.carve("grid", 0, 4)
+  expect carved == Unwatched<Int>.new(4, 0) and carved != Unwatched<Int>.new(4, 1)
 }
 
 test "an importer can compare faults and reports" {

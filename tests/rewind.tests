@@ -124,12 +124,16 @@ test "buffers with the same name, or with none, take each other's marks" {
   expect owners(scratch) == "work work work work - - - -"
 }
 
-test "an Unwatched takes any mark, and its own have no name and count no regions" {
+test "an Unwatched takes any mark, and its own are those of any buffer with no name" {
   var plain = Unwatched<Int>.new(8, 0), (front, _) = with_work("front"), (unnamed, _) = with_work()
+  early = plain.mark()
   _ = plain.carve("work", 0, 4)
+  _ = unnamed.carve("a", 4, 2)
   plain.rewind(front.mark())
   expect front.rewind(plain.mark()) fails Fault { problem: :foreign_mark, .. }
   unnamed.rewind(plain.mark())
+  expect owners(unnamed) == "work work work work - - - -"
+  unnamed.rewind(early)
   expect owners(unnamed) == "- - - - - - - -"
 }
 
