@@ -129,3 +129,32 @@ test "a long view is filled, written, copied and read to its end" {
   expect Watched<Int>.run(12_000, (edit scratch) => shifted(edit scratch, samples, from, to))
     == expected
 }
+
+fn after_a_copy<S: Scratch<Int>>(edit scratch: S, from: Shape, to: Shape, count: Int) -> List<Int> {
+  row = scratch.carve("row", 0, scratch.size())
+  scratch.set_all(row, List.filled_by(row.size, index => index + 1))
+  scratch.copy_all(
+    row.strided(from.first, from.stride, count),
+    row.strided(to.first, to.stride, count),
+  )
+
+  scratch.get_all(row)
+}
+
+// What that leaves in eight cells, which has to be the same on both buffers.
+fn eight_after_a_copy(from: (Int, Int), to: (Int, Int), count: Int) -> Text {
+  source = Shape { first: from.0, stride: from.1 }
+  target = Shape { first: to.0, stride: to.1 }
+  var watched = Watched<Int>.new(8), plain = Unwatched<Int>.new(8, 0)
+  cells = after_a_copy(edit plain, source, target, count)
+  expect after_a_copy(edit watched, source, target, count) == cells
+  "{cells}"
+}
+
+test eight_after_a_copy {
+  (0, 1), (1, 1), 7   => "[1, 1, 2, 3, 4, 5, 6, 7]"
+  (6, -1), (7, -1), 7 => "[1, 1, 2, 3, 4, 5, 6, 7]"
+  (1, 1), (0, 1), 7   => "[2, 3, 4, 5, 6, 7, 8, 8]"
+  (0, 2), (1, 2), 4   => "[1, 1, 3, 3, 5, 5, 7, 7]"
+  (0, 1), (7, -1), 8  => "[8, 7, 6, 5, 4, 3, 2, 1]"
+}
