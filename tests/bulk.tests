@@ -1,4 +1,5 @@
 import scratch_buffer { Fault, Scratch, Unwatched, Watched }
+import tasks
 
 test "a view can be filled, written and read as a whole" {
   var scratch = Watched<Int>.new(6)
@@ -157,4 +158,29 @@ test eight_after_a_copy {
   (1, 1), (0, 1), 7   => "[2, 3, 4, 5, 6, 7, 8, 8]"
   (0, 2), (1, 2), 4   => "[1, 1, 3, 3, 5, 5, 7, 7]"
   (0, 1), (7, -1), 8  => "[8, 7, 6, 5, 4, 3, 2, 1]"
+}
+
+test "on an Unwatched, a copy with any one stride moves each value, and takes no more memory" {
+  size = 100_000
+  count = 30_000
+  stride = each(-3..=3)
+  from = if stride < 0 { size - 10 } else { 10 }
+  to = from + each(-7..=7)
+
+  // There's room for the cells, but not for half of those that are copied.
+  limits = tasks.Limits { memory: 8 * (size + count / 2) }
+  expect tasks.isolated(limits: limits, () => {
+    var plain = Unwatched<Int>.new(size, 0)
+    row = plain.carve("row", 0, size)
+    for cell in 0..size { plain.set(row, cell, cell) }
+    plain.copy_all(row.strided(from, stride, count), row.strided(to, stride, count))
+
+    // Once each target has been checked and put back, every cell holds its index.
+    for index in 0..(if stride == 0 { 1 } else { count }) {
+      if plain.get(row, to + stride * index) != from + stride * index { return false }
+      plain.set(row, to + stride * index, to + stride * index)
+    }
+
+    every cell, value in plain.cells { value == cell }
+  })
 }
