@@ -31,6 +31,8 @@ None.
 15. Code that never rewinds gets the answers and reports that it would if there were no marks.
 16. A test that ends on up to three buffers shows the count and the first fault of each that has one.
 17. However deep its regions are, a test shows its first fault's origin, if no name has over 20 bytes.
+18. On an `Unwatched`, a copy between views with the same stride needs no extra memory, and is about
+    as fast as my own loop.
 
 ## Other rules
 - A report names a writer by the step that the code last named, which is "start" at first, and by
@@ -63,8 +65,8 @@ None.
 - A view that doesn't fit fails at once with `BadView`, on both buffers, and isn't in the report.
 - A call on a whole view stops at its first fault. The writes that it had made stay, and the reads
   count.
-- `copy_all` loads and stores a cell at a time. But if the spans of its views meet, from the lowest
-  cell of each to the highest, it loads every cell before it stores any.
+- On a `Watched`, `copy_all` loads and stores a cell at a time. But if the spans of its views meet,
+  from the lowest cell of each to the highest, it loads every cell before it stores any.
 - An empty slice may start just past the end, and an empty strided view anywhere. No view has over
   2^56 indexes.
 - If a view of at most one cell has a stride or a start that's too large for an Int, it gets the

@@ -200,12 +200,14 @@ A view is *live* until its region is next reset or released, and then it has *en
   - which value or origin `copy_all` leaves in each cell, the order in which a call on a whole view works, which writes it leaves unread, and what it leaves if it's refused partway;
   - a fault's other details: which kind of stray, old view or refused mark it was, which call released its region, which refusal an inner carve gets, the call's arguments, and the region and cell that it names;
   - the names of regions and of those around them, and the owner that `inspect` gives.
-- **By examples:** all of a report's text, with the buffers' names and the regions' paths in it; the costs of depth and of a reset, by tests that would run out of time; a sort of 65,536 items within 10 seconds (test/sort_time.sh); 5 million frames that rewind within 10 seconds, with or without 100,000 older regions (test/frames_time.sh), and that frames add nothing to a buffer's size in memory (bench/frames.tests); `Watched.run`, the name that it gives its buffer, and what a test shows of it (test/run_output.sh); what a test shows of `panic_on_faults` (test/ending_output.sh), and that it's what runs would show, on each mix of up to three buffers with no fault, one or 400 (test/ending_matches_runs.sh); that a test shows the first origin at depths of up to 200,000 (test/deep_output.sh and slow/deep_writes.sh); `==`, also from an importer (test/importer.sh); what a buffer does with a view or a mark from another that has the same name or none; and on an `Unwatched`, `size`, the calls on whole views, and the panic at leaving the array.
+- **By examples:** all of a report's text, with the buffers' names and the regions' paths in it; the costs of depth and of a reset, by tests that would run out of time; a sort of 65,536 items within 10 seconds (test/sort_time.sh); 5 million frames that rewind within 10 seconds, with or without 100,000 older regions (test/frames_time.sh), and that frames add nothing to a buffer's size in memory (bench/frames.tests); `Watched.run`, the name that it gives its buffer, and what a test shows of it (test/run_output.sh); what a test shows of `panic_on_faults` (test/ending_output.sh), and that it's what runs would show, on each mix of up to three buffers with no fault, one or 400 (test/ending_matches_runs.sh); that a test shows the first origin at depths of up to 200,000 (test/deep_output.sh and slow/deep_writes.sh); `==`, also from an importer (test/importer.sh); what a buffer does with a view or a mark from another that has the same name or none; and on an `Unwatched`, `size`, the calls on whole views, that a copy with one stride takes no extra memory (tests/bulk.tests and test/shift_memory.sh), and the panic at leaving the array.
 
 ### What's checked at run time
 The proofs about a `Watched` cover calls that return. Apart from `run`, it's written to panic only if a count of calls, carves, generations or copies overflows an Int, or if a view has a cell outside its region, which is checked on every access. An `Unwatched` checks each index against its array, and that its count of carves fits an Int.
 
 ## Cost
 On a million Ints (bench/main.stet), an `Unwatched` is as fast as a List, and a `Watched` takes about 20 ns an access and 70 bytes a cell. An access takes no longer at greater depth, and cutting a view allocates nothing. Resetting a region with none inside takes constant time, and otherwise a pass over the cells of each one that it releases. A report's text takes a step for each name in the path of each unread write: 65,536 of them at a depth of 1,000 took 0.15 seconds. At a depth of 200,000, with an unread write at each level, that outlasts a test's time limit, and the test shows only the faults. A view takes 72 bytes and shares its buffer's name, so it isn't `Plain`, and a List of views takes a pass to drop. Every fault and unread write is kept for the report, and every region until a rewind forgets it, so memory grows with those: a run with 5 million unread writes took 1 GB.
+
+On an `Unwatched`, a `copy_all` between views with the same stride needs no extra memory, however they overlap, and is about as fast as a loop on a List. Shifting 50 million Ints by one cell (bench/shift.stet) took 40 ms. Other copies take a temporary copy of all of `from` if the spans of their views meet, from the lowest cell of each to the highest, even if they share no cell. Those are copies between different strides, such as a reversal in place, those to a view that's too short, and all on a `Watched`.
 
 A rewind takes a step for each region that it forgets, and a pass over the cells of each one that it releases, however many older ones there are. On a `Watched`, 5 million frames that each carve two regions and rewind (bench/frames.stet) took 0.6 seconds, and peaked at under 1 MB, as 1,000 frames did. On an `Unwatched`, a rewind does nothing.

@@ -52,6 +52,10 @@ pub trait Scratch<T: Copy + Owned> {
   load(edit self, view: View, index: Int) -> Self.Held fails Self.Failure
   store(edit self, view: View, index: Int, take held: Self.Held) fails Self.Failure
   use(edit self, take held: Self.Held) -> T fails Self.Failure
+
+  // Copies all of `from` to the start of `to`, including any cells that are unwritten or stale. The
+  // views may overlap. If `to` is too short, the first extra cell is a stray write.
+  copy_all(edit self, from: View, to: View) fails Self.Failure { @copy_in_order(from, to) }
 }
 
 // Each call below is a loop of the calls above, so a fault stops it partway.
@@ -69,9 +73,8 @@ pub fn Scratch.get_all(edit self, view: View) -> List<T> fails Self.Failure {
   List.filled_by(view.size, index => @get(view, index))
 }
 
-// Copies all of `from` to the start of `to`, including any cells that are unwritten or stale. The
-// views may overlap. If `to` is too short, the first extra cell is a stray write.
-pub fn Scratch.copy_all(edit self, from: View, to: View) fails Self.Failure {
+// A `copy_all` that goes from index 0 on. Where the views may overlap, it loads every cell first.
+internal fn Scratch.copy_in_order(edit self, from: View, to: View) fails Self.Failure {
   if from.may_overlap(to) {
     loaded = List.filled_by(from.size, index => @load(from, index))
     for index, held in take loaded { @store(to, index, held) }

@@ -90,6 +90,15 @@ pub fn View.has(self, index: Int) -> Bool { 0 <= index < @size }
 
 internal fn View.has_unit_stride(self) -> Bool { @stride == 1 }
 
+internal fn View.has_no_gaps(self) -> Bool { @stride == 1 or @stride == -1 }
+
+internal fn View.has_same_stride(self, other: View) -> Bool { @stride == other.stride }
+
+// Whether this starts past the other's start, in the direction that its indexes go.
+internal fn View.is_ahead_of(self, other: View) -> Bool {
+  if @stride < 0 { @start < other.start } else { @start > other.start }
+}
+
 // Returns the cell that an inner carve counts from. An empty view may start anywhere, but a region
 // that's carved in it has to be inside the view's own, so there it's that region's nearest end.
 internal fn View.carving_start(self) -> Int {
@@ -114,6 +123,9 @@ internal fn View.may_overlap(self, other: View) -> Bool {
   (other_low, other_high) = other.ends()
   low <= other_high and other_low <= high
 }
+
+// Returns the lowest cell of the first `count` indexes, of which there's at least one.
+internal fn View.lowest_cell(self, count: Size) -> Int { min(@start, @plain_cell(count - 1)) }
 
 // Returns the lowest and highest cells of a view that isn't empty.
 fn View.ends(self) -> (Int, Int) {
