@@ -47,7 +47,7 @@ step "gather": 1 write to input[1] (region at cell 0), still in the buffer
 
 In `input[4]`, the 4 counts from the start of the region, while `cell 4` counts from the start of the buffer. demo/main.stet is a whole program, whose bug is a stale value.
 
-A test shows only the first 2,000 bytes of each of those two parts, which is room for about six faults, or fewer that have long paths or trails of copies. The first fault's origin always fits if no name has over 20 bytes, however deep its regions are. It marks a cut with `…`, and the counts are always of everything. To see the rest, use `Watched.new`, and look through `scratch.report()` or print it from a program, as the demo does. If several tests fail, only the first one's report is shown, unless you run `stet test -v`.
+A test shows only the first 2,000 bytes of each of those two parts, which is room for about six faults, or fewer that have long paths or trails of copies. The first fault's origin always fits if no name has over 20 bytes, however deep its regions are. A test marks a cut with `…`, and the counts are always of everything. To see the rest, use `Watched.new`, and look through `scratch.report()` or print it from a program, as the demo does. If several tests fail, only the first one's report is shown, unless you run `stet test -v`.
 
 ## Calls
 | On either buffer | |
@@ -71,7 +71,7 @@ Two `Unwatched` buffers are equal when their cells are, whatever they have carve
 
 | Only in tests | |
 |-|-|
-| `Watched<T>.run(size, code)`, `Watched<T>.run(size, name: "front", code)` | Runs the code on a new watched buffer, and returns its result, or panics with the report if there was a fault. Put `expect` around it, since one inside would end the test before the report is shown. If the code swaps the buffer for another, only the one that's left there is checked. |
+| `Watched<T>.run(size, code)`, `Watched<T>.run(size, name: "front", code)` | Runs the code on a new watched buffer, and returns its result, or panics with the report if there was a fault. That needs the code to return or fail: see "When there's no report". Put `expect` around it, since one inside would end the test before the report is shown. If the code swaps the buffer for another, only the one that's left there is checked. |
 | `Watched<T>.new(size)`, `Watched<T>.new(size, name: "front")` | Makes a watched buffer, for a test that needs several or expects a fault. |
 | `report()`, `check()` | Returns the `faults` and the `unread` writes, or fails with them if there was a fault. |
 | `panic_on_faults(reports)` | Ends a test on buffers from `new`, whatever their cells' types. If any has a fault, it panics with what a run would show of each that has one. See "Ending a test". |
@@ -98,6 +98,20 @@ test "drawing only uses what it wrote" {
 ```
 
 Put any `expect` after that. The test shows `misused`, which has the positions in the list of the reports with a fault, counting from 0. Then it shows the faults of each, and then their unread writes. With up to three such buffers, each gets 2,000 bytes for each part. Any more share the third's.
+
+## When there's no report
+**If your code panics, the test shows only that panic,** even if a fault came first. A panic can't be caught, so neither `Watched.run` nor `panic_on_faults` gets to report. This shows only `DivZero`:
+
+```stet
+count = scratch.get(row, 0) catch _ { 0 }  // The first mistake: the cell was never written.
+10 / count
+```
+
+To see the first mistake, make one of these changes, and run the test again:
+- Remove the `catch`, so that the fault ends the code.
+- If you don't know which `catch` it was, `fail` with any failure of your own just before the line that panics. The report then has every fault so far.
+
+There's no report under `stet test --optimized` or in a program from `stet build` either, since those don't show a panic's values. Run the test again without that flag.
 
 ## Inner regions
 A helper that's handed one workspace can split it into regions of its own. With slices, an overlap or a leftover value would go unseen.

@@ -562,7 +562,7 @@ pub fn Watched.check(self) fails Report {
 // any fault, caught or not, it panics with the report, because a test shows much more of a panic
 // than of a failure: the first 2,000 bytes about the faults, and as much about the unread writes.
 // Put `expect` around this call: an `expect` inside `code` would end the test at a fault, before
-// the report could be shown. `name` is the buffer's name, as in `new`.
+// the report could be shown, as a panic there does. `name` is the buffer's name, as in `new`.
 pub fn Watched.run<T: Copy + Owned, R: Owned, E>(
   size: Size,
   code: fn(edit Watched<T>) -> R fails E,

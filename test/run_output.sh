@@ -32,6 +32,19 @@ test "gives up" {
 
 test "many" { Watched<Int>.run(8, (edit scratch) => misuse(edit scratch, 400)) }
 
+type Advice = ignored | stop_catching | fail_first
+
+fn divide<S: Scratch<Int>>(edit scratch: S, advice: Advice) -> Int {
+  row = scratch.carve("row", 0, 4)
+  count = if advice is :stop_catching { scratch.get(row, 0) } else { scratch.get(row, 0) catch _ { 0 } }
+  if advice is :fail_first { fail OutOfPaper {} }
+  10 / count
+}
+
+test "divides" { _ = Watched<Int>.run(8, (edit scratch) => divide(edit scratch, :ignored)) }
+test "no catch" { _ = Watched<Int>.run(8, (edit scratch) => divide(edit scratch, :stop_catching)) }
+test "fails first" { _ = Watched<Int>.run(8, (edit scratch) => divide(edit scratch, :fail_first)) }
+
 test "deep" {
   Watched<Int>.run(8, (edit scratch) => {
     var view = scratch.carve("remainder", 0, 4)
@@ -86,6 +99,16 @@ shows <<'END'
   origin: load remainder/(91 more)/remainder/remainder/remainder/remainder/remainder/remainder/remainder/remainder[0] (cell 0, generation 1), call 101 in step "start"
   copied by: store remainder/(91 more)/
 END
+
+# A panic in the code ends the test before the run can report. README.md has two ways to see the fault.
+run --only divides
+echo DivZero | shows
+for title in "no catch" "fails first"; do
+  run --only "$title"
+  shows <<'END'
+call 2 in step "start": get at index 0 of a view of size 4 needs a value that was never written
+END
+done
 
 # When several tests fail, README.md says that -v shows each one's report.
 run -v
