@@ -399,6 +399,11 @@ fn take_step(
     }
     :mark => {
       older = List.filled_by(model.regions.size, region => Int(region))
+      for earlier in model.marks {
+        is_alike = earlier.buffer_name == model.name and earlier.older == older
+        expect (earlier.real == scratch.mark()) == is_alike
+      }
+
       model.marks.push(ModelMark { real: scratch.mark(), buffer_name: model.name, older })
       none
     }
