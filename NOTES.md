@@ -51,6 +51,8 @@ None.
 - A copy of an unwritten or stale cell is never listed as an unread write.
 - In a report's text, unread writes share a line if they have the same step and fate, and their
   regions have the same start and the same path as it's shown, whatever their generations.
+- A panic's faults end with `…` once they pass 2,000 bytes, even in a development build, which would
+  show more. A report's own text is never cut.
 - An unread write is listed with the first thing that made it stale. So one that an inner carve
   discarded stays that way after a reset, and one that a reset discarded stays that way after a loan.
 - An inner region that was already released keeps that call as its release, whatever then happens to
