@@ -14,6 +14,13 @@ test "one buffer" {
   panic_on_faults([scratch.report()])
 }
 
+test "only the second" {
+  var front = Watched<Int>.new(8, name: "front"), back = Watched<Int>.new(8, name: "back")
+  front.set(front.carve("a", 0, 4), 0, 7)
+  _ = back.get(back.carve("b", 0, 4), 1) catch _ { 0 }
+  panic_on_faults([front.report(), back.report()])
+}
+
 data OutOfPaper {}
 
 fn draw(edit front: Watched<Int>, edit back: Watched<Text>, gives_up: Bool) {
@@ -59,6 +66,19 @@ shows <<'END'
 100,000 writes were never read
 step "start": 100,000 writes to row[0..=99999] (region at cell 0), still in the buffer
 END
+
+# Nothing is shown of a buffer with no fault, even if it has an unread write.
+run --only "only the second"
+echo "a scratch buffer was misused" | shows
+shows <<'END'
+  logged  misused = [1]
+  logged  faults[0] = 1 fault
+END
+shows <<'END'
+  origin: get back/b[1] (cell 1, generation 1), call 2 in step "start"
+  logged  unread[0] = 0 writes were never read
+END
+[ "$(grep -c "front/a" "$folder/output")" = 0 ]
 
 run --only "two buffers"
 shows <<'END'

@@ -32,6 +32,13 @@ test "gives up" {
 
 test "many" { Watched<Int>.run(8, (edit scratch) => misuse(edit scratch, 400)) }
 
+test "cut short" {
+  Watched<Int>.run(8, (edit scratch) => {
+    row = scratch.carve("row", 0, 4)
+    for _ in 0..400 { _ = scratch.get(row, 0) catch _ { 0 } }
+  })
+}
+
 type Advice = ignored | stop_catching | fail_first
 
 fn divide<S: Scratch<Int>>(edit scratch: S, advice: Advice) -> Int {
@@ -92,6 +99,21 @@ shows <<'END'
 1 write was never read
 step "work": 1 write to row[1] (region at cell 0), still in the buffer
 END
+
+# This is exactly where it's cut, and what the runner calls each part.
+run --only "cut short"
+{
+  echo '  logged  faults = 400 faults'
+  for call in 2 3 4 5 6 7 8; do
+    echo "call $call in step \"start\": get at index 0 of a view of size 4 needs a value that was never written"
+    echo '  region: row (generation 1, 4 cells from 0), since call 1 in step "start"'
+    if [ $call = 8 ]; then break; fi
+    echo '  cell 0 belongs to row (generation 1, 4 cells from 0)'
+    echo "  origin: get row[0] (cell 0, generation 1), call $call in step \"start\""
+  done
+  echo '  cell 0 belongs to row (generation 1, 4 cells from 0)…'
+  echo '  logged  unread = 0 writes were never read'
+} | shows
 
 # A deep region's path leaves room for the origin.
 run --only deep

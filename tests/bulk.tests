@@ -108,6 +108,34 @@ test "an overlapping copy that doesn't fit is a stray write, after the cells tha
   expect scratch.get_all(window) == [1, 1, 2, 3] and scratch.get(next, 0) == 5
 }
 
+// Copies four cells to a view of two, in a row of 1 to 8.
+fn copy_too_much<S: Scratch<Int>>(edit scratch: S) -> List<Int> {
+  row = scratch.carve("row", 0, 8)
+  scratch.set_all(row, [1, 2, 3, 4, 5, 6, 7, 8])
+  scratch.copy_all(row.slice(0, 4), row.slice(2, 2)) catch _ {}
+  scratch.get_all(row)
+}
+
+test "a copy goes past the end of a short view on an Unwatched, and stops there on a Watched" {
+  var watched = Watched<Int>.new(8), plain = Unwatched<Int>.new(8, 0)
+  expect copy_too_much(edit plain) == [1, 2, 1, 2, 3, 4, 7, 8]
+  expect copy_too_much(edit watched) == [1, 2, 1, 2, 5, 6, 7, 8]
+  expect watched.faults is [fault]
+    and "{fault}".starts_with(
+      `call 16 in step "start": store at index 2 of a view of size 2 strays out of the view`
+    )
+}
+
+test "an Unwatched copies between overlapping views of cells that own memory" {
+  var plain = Unwatched<Text>.new(4, "")
+  row = plain.carve("row", 0, 4)
+  plain.set_all(row, ["a", "b", "c", "d"])
+  plain.copy_all(row.strided(0, 1, 3), row.strided(1, 1, 3))
+  expect plain.cells == ["a", "a", "b", "c"]
+  plain.copy_all(row.strided(3, -2, 2), row.strided(2, -2, 2))
+  expect plain.cells == ["a", "a", "c", "c"]
+}
+
 // A shortcut for long views, such as working in chunks, would be missed by the tests above.
 fn shifted<S: Scratch<Int>>(edit scratch: S, samples: [Int], from: Int, to: Int) -> List<Int> {
   row = scratch.carve("row", 0, scratch.size())

@@ -98,6 +98,13 @@ test "on both buffers, an empty view takes an empty inner carve wherever it star
   expect start_of_empty(edit plain, first) == start
 }
 
+test "an Unwatched's inner carve treats any stride as 1" {
+  var plain = Unwatched<Int>.new(8, 0)
+  odd = plain.carve("row", 0, 8).strided(1, 2, 4)
+  inner = plain.carve_inner(odd, "inner", 1, 2)
+  expect inner.size == 2 and inner.cell(0) == 2 and inner.cell(1) == 3
+}
+
 test "no value passes into an inner region, or out of it" {
   var (scratch, work) = with_work()
   scratch.set(work, 2, 1)

@@ -30,6 +30,14 @@ test "a fault causes a panic, whether or not it's caught" {
   expect runtime.last_stop() is some(stop) and stop.message.contains("buffer was misused")
 }
 
+test "a run checks only the buffer that's left in its place" {
+  expect Watched<Int>.run(8, (edit scratch) => {
+    _ = scratch.get(scratch.carve("row", 0, 4), 0) catch _ { 0 }
+    scratch = Watched<Int>.new(8)
+    7
+  }) == 7
+}
+
 test "a test that ends on buffers with no fault passes, even with writes that are never read" {
   var front = Watched<Int>.new(8, name: "front"), back = Watched<Text>.new(8, name: "back")
   front.set(front.carve("a", 0, 4), 0, 7)
