@@ -215,7 +215,7 @@ A view is *live* until its region is next reset or released, and then it has *en
   - a fault's other details: which kind of stray, old view or refused mark it was, which call released its region, which refusal an inner carve gets, the call's arguments, and the region and cell that it names;
   - how marks compare on a buffer with a name, and between buffers;
   - the names of regions and of those around them, and the owner that `inspect` gives.
-- **By examples:** all of a report's text, with the buffers' names and the regions' paths in it; the costs of depth and of a reset, by tests that would run out of time; a sort of 65,536 items within 10 seconds (test/sort_time.sh); 5 million frames that rewind within 10 seconds, with or without 100,000 older regions (test/frames_time.sh), and that frames add nothing to a buffer's size in memory (bench/frames.tests); `Watched.run`, the name that it gives its buffer, and what a test shows of it (test/run_output.sh); what a test shows of `panic_on_faults` (test/ending_output.sh), and that it's what runs would show, on each mix of up to three buffers with no fault, one or 400 (test/ending_matches_runs.sh); that a test shows the first origin at depths of up to 200,000 (test/deep_output.sh and slow/deep_writes.sh); `==`, also from an importer (test/importer.sh); what a buffer does with a view or a mark from another that has the same name or none; and on an `Unwatched`, `size`, the calls on whole views, that a copy with one stride takes no extra memory (tests/bulk.tests and test/shift_memory.sh), and the panic at leaving the array.
+- **By examples:** all of a report's text, with the buffers' names and the regions' paths in it; the costs of depth and of a reset, by tests that would run out of time; a sort of 65,536 items within 10 seconds (test/sort_time.sh); 5 million frames that rewind within 10 seconds, with or without 100,000 older regions (test/frames_time.sh), and that frames add nothing to a buffer's size in memory (bench/frames.tests); `Watched.run`, the name that it gives its buffer, and what a test shows of it (test/run_output.sh); what a test shows of `panic_on_faults` (test/ending_output.sh), and that it's what runs would show, on each mix of up to three buffers with no fault, one or 400 (test/ending_matches_runs.sh); that a test shows the first origin at depths of up to 200,000 (test/deep_output.sh and slow/deep_writes.sh); `==`, also from an importer (test/importer.sh); what a buffer does with a view or a mark from another that has the same name or none; and on an `Unwatched`, `size`, the calls on whole views, that a copy with one stride takes no extra memory (tests/whole_views.tests and test/shift_memory.sh), and the panic at leaving the array.
 
 ### What's checked at run time
 The proofs about a `Watched` cover calls that return. Apart from `run`, it's written to panic only if a count of calls, carves, generations or copies overflows an Int, or if a view has a cell outside its region, which is checked on every access. An `Unwatched` checks each index against its array, and that its count of carves fits an Int.
