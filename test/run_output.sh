@@ -6,6 +6,7 @@ set -eu
 
 cat > "$folder/failing.tests" <<'END'
 import scratch_buffer { Scratch, Watched }
+import /tests/helpers { nest }
 
 data OutOfPaper {}
 
@@ -54,8 +55,8 @@ test "fails first" { _ = Watched<Int>.run(8, (edit scratch) => divide(edit scrat
 
 test "deep" {
   Watched<Int>.run(8, (edit scratch) => {
-    var view = scratch.carve("remainder", 0, 4)
-    for _ in 0..99 { view = scratch.carve_inner(view, "remainder", 0, 4) }
+    outermost = scratch.carve("remainder", 0, 4)
+    view = nest(edit scratch, outermost, List.filled(99, Text("remainder")))
     scratch.store(view, 1, scratch.load(view, 0))
     _ = scratch.get(view, 1)
   })

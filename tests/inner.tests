@@ -1,15 +1,5 @@
-import scratch_buffer { Fault, Scratch, Unwatched, View, Watched }
-
-// A new buffer of eight cells, and its view of them all.
-fn with_work(name: Str = "") -> (Watched<Int>, View) {
-  var scratch = Watched<Int>.new(8, name: name)
-  work = scratch.carve("work", 0, 8)
-  (scratch, work)
-}
-
-fn first_lines(scratch: Watched<Int>) -> Text {
-  scratch.faults.map(fault => Text("{fault}".cut('\n').0)).join("\n")
-}
+import scratch_buffer { Fault, Scratch, Unwatched, Watched }
+import ./helpers { first_lines, nest, with_region }
 
 fn unread_lines(scratch: Watched<Int>) -> Text {
   "{scratch.report()}".lines().filter(line => line.starts_with("step ")).join("\n")
@@ -18,7 +8,7 @@ fn unread_lines(scratch: Watched<Int>) -> Text {
 fn has_line(fault: Fault, line: Str) -> Bool { "{fault}".lines().has("  {line}") }
 
 test "a lent cell is only reached through the inner region, and the rest only through the outer" {
-  var (scratch, work) = with_work()
+  var (scratch, work) = with_region("work", 8)
   scratch.set(work, 0, 1)
   left = scratch.carve_inner(work, "left", 2, 3)
   scratch.set(left, 0, 5)
@@ -39,7 +29,7 @@ test "a lent cell is only reached through the inner region, and the rest only th
 }
 
 test "an inner carve needs cells in a row that are in the view, and aren't lent" {
-  var (scratch, work) = with_work()
+  var (scratch, work) = with_region("work", 8)
   _ = scratch.carve_inner(work, "left", 2, 3)
   expect scratch.carve_inner(work, "right", 4, 2) fails _
   expect scratch.carve_inner(work.slice(5, 3), "right", 2, 2) fails _
@@ -59,7 +49,7 @@ test "an inner carve needs cells in a row that are in the view, and aren't lent"
 }
 
 test "an inner carve of huge or negative numbers is refused, and doesn't overflow" {
-  var (scratch, work) = with_work()
+  var (scratch, work) = with_region("work", 8)
   odd = each(-1, 9, Int.max_value(), Int.min_value())
   for (first, size) in [(odd, 0), (odd, 1), (0, odd), (1, odd), (odd, odd)] {
     expect scratch.carve_inner(work, "bad", first, size) fails Fault { problem: :outside_view, .. }
@@ -67,10 +57,10 @@ test "an inner carve of huge or negative numbers is refused, and doesn't overflo
 }
 
 test "an inner carve refuses an old or foreign view first, in the words of any other call" {
-  var (scratch, work) = with_work("back")
+  var (scratch, work) = with_region("work", 8, "back")
   fresh = scratch.reset(work)
   expect scratch.carve_inner(work.strided(0, 2, 4), "left", 9, 1) fails _
-  expect scratch.carve_inner(with_work("front").1, "left", 9, 1) fails _
+  expect scratch.carve_inner(with_region("work", 8, "front").1, "left", 9, 1) fails _
   scratch.release(fresh)
   expect scratch.carve_inner(fresh, "left", 9, 1) fails _
 
@@ -106,7 +96,7 @@ test "an Unwatched's inner carve treats any stride as 1" {
 }
 
 test "no value passes into an inner region, or out of it" {
-  var (scratch, work) = with_work()
+  var (scratch, work) = with_region("work", 8)
   scratch.set(work, 2, 1)
   scratch.set(work, 3, 2)
   left = scratch.carve_inner(work, "left", 2, 3)
@@ -131,7 +121,7 @@ test "no value passes into an inner region, or out of it" {
 }
 
 test "a value that was loaded or copied elsewhere outlasts a loan" {
-  var (scratch, work) = with_work()
+  var (scratch, work) = with_region("work", 8)
   scratch.set(work, 2, 1)
   held = scratch.load(work, 2)
   left = scratch.carve_inner(work, "left", 2, 3)
@@ -142,7 +132,7 @@ test "a value that was loaded or copied elsewhere outlasts a loan" {
 }
 
 test "an unread write is listed with the first thing that made it stale" {
-  var (scratch, first) = with_work()
+  var (scratch, first) = with_region("work", 8)
   scratch.set(first, 0, 1)
   second = scratch.reset(first)
   scratch.set(second, 1, 2)
@@ -158,7 +148,7 @@ test "an unread write is listed with the first thing that made it stale" {
 }
 
 test "resetting an inner region releases those inside it, and leaves the rest as they are" {
-  var (scratch, work) = with_work()
+  var (scratch, work) = with_region("work", 8)
   left = scratch.carve_inner(work, "left", 0, 4)
   right = scratch.carve_inner(work, "right", 4, 3)
   deep = scratch.carve_inner(left, "deep", 1, 2)
@@ -184,7 +174,7 @@ fn releases(scratch: Watched<Int>) -> List<Int> {
 }
 
 test "the views of regions that were inside never work again, even after the same carves" {
-  var (scratch, work) = with_work()
+  var (scratch, work) = with_region("work", 8)
   old_left = scratch.carve_inner(work, "left", 0, 4)
   old_deep = scratch.carve_inner(old_left, "deep", 1, 2)
   fresh = scratch.reset(work)
@@ -202,7 +192,7 @@ test "the views of regions that were inside never work again, even after the sam
 }
 
 test "an empty inner region ends with the one that it was carved from, and not with a neighbor" {
-  var (scratch, work) = with_work()
+  var (scratch, work) = with_region("work", 8)
   left = scratch.carve_inner(work, "left", 2, 3)
   empty = scratch.carve_inner(work, "empty", 3, 0)
   scratch.release(left)
@@ -215,7 +205,7 @@ test "an empty inner region ends with the one that it was carved from, and not w
 }
 
 test "an origin names an inner region by its path, and its data has each name" {
-  var (scratch, work) = with_work("front")
+  var (scratch, work) = with_region("work", 8, "front")
   left = scratch.carve_inner(work, "left", 2, 4)
   deep = scratch.carve_inner(left, "deep", 1, 2)
   scratch.store(work, 0, scratch.load(deep, 1))
@@ -234,20 +224,22 @@ test "an origin names an inner region by its path, and its data has each name" {
 
 test "regions nest to any depth" {
   depth = each(1_000, 200_000)
-  var (scratch, work) = with_work(), views = [work].list()
-  for level in 0..depth { views.push(scratch.carve_inner(views[level], "inner", 0, 8)) }
+  var (scratch, work) = with_region("work", 8)
+  names = List.filled(depth, Text("inner"))
+  first = nest(edit scratch, work, names[..1])
+  middle = nest(edit scratch, first, names[1..500])
+  innermost = nest(edit scratch, middle, names[500..])
 
-  innermost = views[depth]
   scratch.set(innermost, 7, 9)
   expect scratch.get(innermost, 7) == 9
   expect scratch.get(work, 7) fails Fault { problem: :neighbor, .. }
-  expect scratch.get(views[500], 7) fails Fault { problem: :neighbor, .. }
+  expect scratch.get(middle, 7) fails Fault { problem: :neighbor, .. }
   path = "work/({depth - 8} more){"/inner".repeat(8)}"
   expect has_line(scratch.faults[0], "cell 7 belongs to {path} (generation 1, 8 cells from 0)")
   expect scratch.faults[0].cell?.owner?.outer_names().join("/")
     == "work{"/inner".repeat(depth - 1)}"
 
-  scratch.release(views[1])
+  scratch.release(first)
   expect scratch.get(innermost, 7) fails _
   expect releases(scratch).last() == depth + 6
   expect scratch.get(work, 7) fails Fault { problem: :stale_value(_), .. }
@@ -256,8 +248,8 @@ test "regions nest to any depth" {
 // These would run past the time limit if a call took longer for each region or cell.
 
 test "an access takes no longer at a great depth, even if it's refused" {
-  var (scratch, view) = with_work()
-  for _ in 0..100_000 { view = scratch.carve_inner(view, "inner", 0, 8) }
+  var (scratch, work) = with_region("work", 8)
+  view = nest(edit scratch, work, List.filled(100_000, Text("inner")))
   for round in 0..100_000 {
     scratch.set(view, 7, round)
     expect scratch.get(view, 7) == round

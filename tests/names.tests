@@ -1,14 +1,8 @@
-import scratch_buffer { Fault, Scratch, Unwatched, View, Watched }
-
-// A new buffer of four cells, and its view of them all.
-fn with_grid(name: Str) -> (Watched<Int>, View) {
-  var scratch = Watched<Int>.new(4, name: name)
-  grid = scratch.carve("grid", 0, 4)
-  (scratch, grid)
-}
+import scratch_buffer { Fault, Scratch, Unwatched, Watched }
+import ./helpers { with_region }
 
 test "a view has the name of the buffer that made it" {
-  var (front, f) = with_grid("front")
+  var (front, f) = with_region("grid", 4, "front")
   for view in [f, f.slice(1, 2), f.strided(3, -1, 4), front.reset(f)] {
     expect view.buffer_name?.value == "front"
   }
@@ -20,13 +14,13 @@ test "a view has the name of the buffer that made it" {
 test "an empty name is no name, and an Unwatched has none even for a view that it resets" {
   var unnamed = Watched<Int>.new(4), plain = Unwatched<Int>.new(4, 0)
   expect unnamed.carve("grid", 0, 4).buffer_name is none
-  expect with_grid("").1.buffer_name is none
+  expect with_region("grid", 4, "").1.buffer_name is none
   expect plain.carve("grid", 0, 4).buffer_name is none
-  expect plain.reset(with_grid("front").1).buffer_name is none
+  expect plain.reset(with_region("grid", 4, "front").1).buffer_name is none
 }
 
 test "a view that has been reset doesn't work in another buffer" {
-  var (front, f) = with_grid("front"), (back, b) = with_grid("back")
+  var (front, f) = with_region("grid", 4, "front"), (back, b) = with_region("grid", 4, "back")
   back.fill(b, 2)
   _ = front.reset(f)
 
@@ -42,7 +36,7 @@ test "a view that has been reset doesn't work in another buffer" {
 }
 
 test "another buffer's view is refused while it's live, and so are its parts and its successor" {
-  var (front, f) = with_grid("front"), (back, b) = with_grid("back")
+  var (front, f) = with_region("grid", 4, "front"), (back, b) = with_region("grid", 4, "back")
   expect back.load(f.slice(1, 2), 0) fails Fault { problem: :foreign_view, .. }
   expect back.set(f.strided(3, -1, 4), 0, 5) fails Fault { problem: :foreign_view, .. }
   expect back.reset(f) fails Fault { problem: :foreign_view, .. }
@@ -59,7 +53,7 @@ test "another buffer's view is refused while it's live, and so are its parts and
 }
 
 test "having no name differs from having one" {
-  var (front, f) = with_grid("front"), (unnamed, u) = with_grid("")
+  var (front, f) = with_region("grid", 4, "front"), (unnamed, u) = with_region("grid", 4, "")
   var plain = Unwatched<Int>.new(4, 0)
   for view in [u, plain.carve("grid", 0, 4)] {
     expect front.set(view, 0, 1) fails Fault { problem: :foreign_view, .. }
@@ -71,8 +65,8 @@ test "having no name differs from having one" {
 
 test "buffers with the same name, or with none, take each other's views if they're carved alike" {
   name = each("", "front")
-  var (second, own) = with_grid(name)
-  second.set(with_grid(name).1, 0, 7)
+  var (second, own) = with_region("grid", 4, name)
+  second.set(with_region("grid", 4, name).1, 0, 7)
   expect second.get(own, 0) == 7
 }
 
@@ -92,7 +86,7 @@ test "values pass between buffers with different names" {
 }
 
 test "a fault names the view's buffer only if the view is foreign, even from a namesake" {
-  var (front, f) = with_grid("front"), namesake = Watched<Int>.new(4, name: "front")
+  var (front, f) = with_region("grid", 4, "front"), namesake = Watched<Int>.new(4, name: "front")
   _ = front.reset(f)
   expect front.get(f, 0) fails Fault { problem: :stale_view, .. }
   expect front.release(namesake.carve("half", 0, 2)) fails Fault { problem: :foreign_view, .. }
@@ -100,7 +94,7 @@ test "a fault names the view's buffer only if the view is foreign, even from a n
 }
 
 test "an origin in another buffer says which" {
-  var (front, f) = with_grid("front"), (back, b) = with_grid("back")
+  var (front, f) = with_region("grid", 4, "front"), (back, b) = with_region("grid", 4, "back")
   back.set(b, 3, 7)
   back.store(b, 0, front.load(f, 3))
   expect back.get(b, 0) fails Fault { problem: :unwritten(_), .. }
@@ -130,7 +124,7 @@ test "garbage names the buffer that it began in, and each one that copied it" (
   is_stale: Bool,
 ) {
   places = ["front/grid", "back/grid", "grid"]
-  var buffers = [with_grid("front"), with_grid("back"), with_grid("")]
+  var buffers = ["front", "back", ""].map(name => with_region("grid", 4, name))
   if is_stale {
     edit source = buffers[first]
     source.0.set(source.1, 0, 7)
@@ -156,14 +150,18 @@ test "garbage names the buffer that it began in, and each one that copied it" (
 // Misuses a buffer in each way that mentions a region. The names of carves that are refused, and so
 // make no region, don't have "grid" in them.
 fn report_of_misuse(name: Str) -> Text {
-  var (scratch, ended) = with_grid(name)
+  var (scratch, ended) = with_region("grid", 4, name)
   scratch.fill(ended, 7)
   grid = scratch.reset(ended)
   scratch.store(grid, 1, scratch.load(grid, 0))
   expect scratch.get(grid, 1) fails Fault { problem: :stale_value(_), .. }
   expect scratch.get(ended, 1) fails Fault { problem: :stale_view, .. }
   expect scratch.carve("extra", 1, 1) fails Fault { problem: :neighbor, .. }
-  expect scratch.get(with_grid("other").1, 1) fails Fault { problem: :foreign_view, .. }
+  expect scratch.get(with_region("grid", 4, "other").1, 1) fails Fault {
+    problem: :foreign_view,
+    ..,
+  }
+
   scratch.release(grid)
   expect scratch.get(grid, 1) fails Fault { problem: :released(_), .. }
 

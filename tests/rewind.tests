@@ -1,11 +1,5 @@
 import scratch_buffer { Fault, Scratch, Unwatched, View, Watched }
-
-// A new buffer of eight cells, and its view of the first four.
-fn with_work(name: Str = "") -> (Watched<Int>, View) {
-  var scratch = Watched<Int>.new(8, name: name)
-  work = scratch.carve("work", 0, 4)
-  (scratch, work)
-}
+import ./helpers { nest, with_region }
 
 // The name of each cell's owner, or a dash.
 fn owners(scratch: Watched<Int>) -> Text {
@@ -15,7 +9,7 @@ fn owners(scratch: Watched<Int>) -> Text {
 const clean_report = "0 faults\n0 writes were never read"
 
 test "a rewind frees what was carved since the mark, and gives back what was lent" {
-  var (scratch, work) = with_work()
+  var (scratch, work) = with_region("work", 4)
   scratch.set(work, 0, 1)
   mark = scratch.mark()
   _ = scratch.carve("a", 4, 2)
@@ -30,7 +24,7 @@ test "a rewind frees what was carved since the mark, and gives back what was len
 }
 
 test "a rewind is one call, and leaves values stale and writes unread as a release does" {
-  var (scratch, _) = with_work()
+  var (scratch, _) = with_region("work", 4)
   mark = scratch.mark()
   scratch.set(scratch.carve("a", 4, 4), 1, 5)
   scratch.rewind(mark)
@@ -50,7 +44,7 @@ test "a rewind is one call, and leaves values stale and writes unread as a relea
 }
 
 test "a mark is good for any number of rewinds, in any order with other marks" {
-  var (scratch, _) = with_work()
+  var (scratch, _) = with_region("work", 4)
   first = scratch.mark()
   _ = scratch.carve("a", 4, 1)
   second = scratch.mark()
@@ -101,8 +95,8 @@ test "on both buffers, a caller can clean up after a helper that failed" {
 
 test "a mark from a buffer with a different name is refused, and changes nothing" {
   (theirs, ours) = each(("front", "back"), ("", "back"), ("front", ""))
-  var (back, _) = with_work(ours)
-  mark = with_work(theirs).0.mark()
+  var (back, _) = with_region("work", 4, ours)
+  mark = with_region("work", 4, theirs).0.mark()
   a = back.carve("a", 4, 2)
 
   expect back.rewind(mark) fails Fault { problem: :foreign_mark, call: :rewind(_), .. }
@@ -113,7 +107,7 @@ test "a mark from a buffer with a different name is refused, and changes nothing
 
 test "buffers with the same name, or with none, take each other's marks" {
   name = each("", "front")
-  var (scratch, _) = with_work(name), (namesake, _) = with_work(name)
+  var (scratch, _) = with_region("work", 4, name), (namesake, _) = with_region("work", 4, name)
   early = namesake.mark()
   for _ in 0..5 { _ = namesake.carve("empty", 0, 0) }
   _ = scratch.carve("a", 4, 2)
@@ -125,7 +119,8 @@ test "buffers with the same name, or with none, take each other's marks" {
 }
 
 test "an Unwatched takes any mark, and its own are those of any buffer with no name" {
-  var plain = Unwatched<Int>.new(8, 0), (front, _) = with_work("front"), (unnamed, _) = with_work()
+  var plain = Unwatched<Int>.new(8, 0)
+  var (front, _) = with_region("work", 4, "front"), (unnamed, _) = with_region("work", 4)
   early = plain.mark()
   _ = plain.carve("work", 0, 4)
   _ = unnamed.carve("a", 4, 2)
@@ -138,7 +133,7 @@ test "an Unwatched takes any mark, and its own are those of any buffer with no n
 }
 
 test "a rewind undoes no reset or release of an older region, and ends no older loan" {
-  var (scratch, work) = with_work()
+  var (scratch, work) = with_region("work", 4)
   gone = scratch.carve("gone", 4, 2)
   other = scratch.carve("other", 6, 2)
   left = scratch.carve_inner(other, "left", 0, 1)
@@ -156,7 +151,7 @@ test "a rewind undoes no reset or release of an older region, and ends no older 
 }
 
 test "a view of a forgotten region never works again, even after the same carve" {
-  var (scratch, work) = with_work("front")
+  var (scratch, work) = with_region("work", 4, "front")
   mark = scratch.mark()
   is_inner = each(false, true)
   old_view = if is_inner { scratch.carve_inner(work, "a", 0, 2) } else { scratch.carve("a", 4, 2) }
@@ -180,7 +175,7 @@ test "a view of a forgotten region never works again, even after the same carve"
 }
 
 test "a fault for a forgotten region's view names only what the cell knows" {
-  var (scratch, _) = with_work("front")
+  var (scratch, _) = with_region("work", 4, "front")
   mark = scratch.mark()
   a = scratch.carve("a", 4, 2)
   scratch.set(a, 1, 5)
@@ -196,7 +191,7 @@ test "a fault for a forgotten region's view names only what the cell knows" {
 }
 
 test "a value or an origin outlasts the region that a rewind forgets" {
-  var (scratch, work) = with_work()
+  var (scratch, work) = with_region("work", 4)
   mark = scratch.mark()
   left = scratch.carve_inner(work, "left", 0, 2)
   scratch.set(left, 0, 5)
@@ -210,9 +205,9 @@ test "a value or an origin outlasts the region that a rewind forgets" {
 }
 
 test "a rewind ends a nest of any depth, whose last write can then be replaced" {
-  var (scratch, work) = with_work(), innermost = work
+  var (scratch, work) = with_region("work", 4)
   mark = scratch.mark()
-  for _ in 0..200_000 { innermost = scratch.carve_inner(innermost, "inner", 0, 4) }
+  innermost = nest(edit scratch, work, List.filled(200_000, Text("inner")))
   scratch.set(innermost, 0, 1)
   expect scratch.get(innermost, 0) == 1
   scratch.rewind(mark)

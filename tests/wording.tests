@@ -1,8 +1,5 @@
-import scratch_buffer { View, Watched }
-
-fn first_lines(scratch: Watched<Int>) -> List<Text> {
-  scratch.faults.map(fault => Text("{fault}".cut('\n').0))
-}
+import scratch_buffer { Region, Watched }
+import ./helpers { first_lines, nest, with_region }
 
 test "a report shows the bad access, the value's origin and the unread writes" {
   var scratch = Watched<Int>.new(12)
@@ -70,7 +67,7 @@ test "each kind of fault has its own words" {
   scratch.release(right)
   expect scratch.release(right) fails _
 
-  expect first_lines(scratch).join("\n") == """
+  expect first_lines(scratch) == """
     call 4 in step "start": use needs a value that was never written
     call 5 in step "start": set at index 2 of a view of size 2 strays into another region
     call 6 in step "start": set at index 1 of a view of size 1 strays out of the view
@@ -185,9 +182,30 @@ test "the text tells which cells had unread writes, whatever the regions are nam
   expect texts.size == 729
 }
 
+// The innermost of some regions of one cell, each of which is inside the one before.
+fn innermost(buffer_name: Str, names: [Text]) -> Region {
+  var (scratch, outermost) = with_region(names[0], 1, buffer_name)
+  _ = nest(edit scratch, outermost, names[1..])
+  scratch.inspect(0)?.owner else panic("the nest holds cell 0")
+}
+
+test "a region has its own name, and those of the regions around it" {
+  deep = innermost("front", ["work", "left", "deep"])
+  expect deep.name == "deep" and deep.outer_names() == ["work", "left"]
+  expect innermost("front", ["work"]).outer_names().is_empty()
+}
+
+test "text names a region by its path" {
+  details = "(generation 1, 1 cell from 0)"
+  expect "{innermost("", ["work"])}" == "work {details}"
+  expect "{innermost("", ["work", "left"])}" == "work/left {details}"
+  expect "{innermost("front", ["work", "left", "deep"])}" == "front/work/left/deep {details}"
+  expect "{innermost("", ["", "left", ""])}" == "/left/ {details}"
+}
+
 test "text shortens a path of over ten names, and the data keeps them all" {
-  var scratch = Watched<Int>.new(4, name: "front"), view = scratch.carve("a", 0, 4)
-  for name in "b c d e f g h i j".words() { view = scratch.carve_inner(view, name, 0, 4) }
+  var (scratch, a) = with_region("a", 4, "front")
+  view = nest(edit scratch, a, ["b", "c", "d", "e", "f", "g", "h", "i", "j"])
   scratch.set(view, 0, 7)
   expect "{scratch.report()}".contains(" front/a/b/c/d/e/f/g/h/i/j[0] ")
 
@@ -198,17 +216,10 @@ test "text shortens a path of over ten names, and the data keeps them all" {
   expect report.unread[1].write.region.outer_names().join(" ") == "a b c d e f g h i j"
 }
 
-// The innermost of a nest of regions that have these names, and all of the buffer's cells.
-fn nest(edit scratch: Watched<Int>, names: [Text]) -> View {
-  var view = scratch.carve(names[0], 0, scratch.size())
-  for name in names[1..] { view = scratch.carve_inner(view, name, 0, view.size) }
-  view
-}
-
 // A report in which every line that can name a region names the innermost of a nest.
 fn report_from_inside(buffer_name: Str, names: [Text]) -> Text {
-  var scratch = Watched<Int>.new(2, name: buffer_name)
-  var view = nest(edit scratch, names)
+  var (scratch, outermost) = with_region(names[0], 2, buffer_name)
+  var view = nest(edit scratch, outermost, names[1..])
   scratch.set(view, 0, 7)
   view = scratch.reset(view)
   scratch.store(view, 1, scratch.load(view, 0))
@@ -241,7 +252,8 @@ test "unread writes share a line exactly when their paths are shown alike" {
   var scratch = Watched<Int>.new(2), names = List.filled(12, Text("same"))
   for index in 0..2 {
     mark = scratch.mark()
-    scratch.set(nest(edit scratch, names), index, 7)
+    outermost = scratch.carve(names[0], 0, 2)
+    scratch.set(nest(edit scratch, outermost, names[1..]), index, 7)
     scratch.rewind(mark)
     names[changed] = "other"
   }
