@@ -32,34 +32,52 @@ test "writing or copying too much is a stray write" {
   expect scratch.get_all(long) == [1, 2, 3]
 }
 
-// The first index and the stride of a view of three cells.
-data Shape { first: Int, stride: Int }
+// A view's first index, stride and count.
+type Shape = (Int, Int, Int)
 
-fn copied<S: Scratch<Int>>(edit scratch: S, from: Shape, to: Shape) -> List<Int> {
-  row = scratch.carve("row", 0, 6)
-  scratch.set_all(row, [0, 1, 2, 3, 4, 5])
-  scratch.copy_all(row.strided(from.first, from.stride, 3), row.strided(to.first, to.stride, 3))
+fn copy_in_a_row<S: Scratch<Int>>(
+  edit scratch: S,
+  cells: [Int],
+  from: Shape,
+  to: Shape,
+) -> List<Int> {
+  row = scratch.carve("row", 0, cells.size)
+  scratch.set_all(row, cells)
+  scratch.copy_all(row.strided(from.0, from.1, from.2), row.strided(to.0, to.1, to.2))
   scratch.get_all(row)
+}
+
+// What a copy leaves in a row that held these cells, which has to be the same on both buffers.
+fn after_a_copy(cells: [Int], from: Shape, to: Shape) -> List<Int> {
+  var watched = Watched<Int>.new(cells.size), plain = Unwatched<Int>.new(cells.size, -2)
+  after = copy_in_a_row(edit plain, cells, from, to)
+  expect copy_in_a_row(edit watched, cells, from, to) == after and watched.faults.is_empty()
+  after
+}
+
+test "a copy can shift a row either way, interleave it or reverse it" {
+  row = [1, 2, 3, 4, 5, 6, 7, 8]
+  expect after_a_copy(row, (0, 1, 7), (1, 1, 7)) == [1, 1, 2, 3, 4, 5, 6, 7]
+  expect after_a_copy(row, (6, -1, 7), (7, -1, 7)) == [1, 1, 2, 3, 4, 5, 6, 7]
+  expect after_a_copy(row, (1, 1, 7), (0, 1, 7)) == [2, 3, 4, 5, 6, 7, 8, 8]
+  expect after_a_copy(row, (0, 2, 4), (1, 2, 4)) == [1, 1, 3, 3, 5, 5, 7, 7]
+  expect after_a_copy(row, (0, 1, 8), (7, -1, 8)) == [8, 7, 6, 5, 4, 3, 2, 1]
 }
 
 test "a copy takes the values from before it began, however its views overlap" {
   var shapes = List<Shape>()
   for first in 0..6 {
     for stride in -2..=2 {
-      if 0 <= first + 2 * stride < 6 { shapes.push(Shape { first, stride }) }
+      if 0 <= first + 2 * stride < 6 { shapes.push((first, stride, 3)) }
     }
   }
 
+  row: List<Int> = [0, 1, 2, 3, 4, 5]
   for from in shapes {
     for to in shapes {
-      var expected: List<Int> = [0, 1, 2, 3, 4, 5]
-      for i in 0..3 {
-        expected[to.first + i * to.stride] = from.first + i * from.stride
-      }
-
-      var watched = Watched<Int>.new(6), plain = Unwatched<Int>.new(6, -1)
-      expect copied(edit watched, from, to) == expected
-      expect copied(edit plain, from, to) == expected
+      var expected = copy row
+      for i in 0..3 { expected[to.0 + i * to.1] = from.0 + i * from.1 }
+      expect after_a_copy(row, from, to) == expected
     }
   }
 }
@@ -137,55 +155,33 @@ test "an Unwatched copies between overlapping views of cells that own memory" {
 }
 
 // A shortcut for long views, such as working in chunks, would be missed by the tests above.
-fn shifted<S: Scratch<Int>>(edit scratch: S, samples: [Int], from: Int, to: Int) -> List<Int> {
+
+const long_samples = List.filled_by(5000, index => Int(index))
+
+// A long row that has the samples from each of these indexes on, and -1 elsewhere.
+fn long_row(starts: [Int]) -> List<Int> {
+  var cells = List.filled(12_000, -1)
+  for start in starts {
+    for index, sample in long_samples { cells[start + index] = sample }
+  }
+
+  cells
+}
+
+fn fill_and_write<S: Scratch<Int>>(edit scratch: S, start: Int) -> List<Int> {
   row = scratch.carve("row", 0, scratch.size())
   scratch.fill(row, -1)
-  scratch.set_all(row.slice(from, samples.size), samples)
-  scratch.copy_all(row.slice(from, samples.size), row.slice(to, samples.size))
+  scratch.set_all(row.slice(start, long_samples.size), long_samples)
   scratch.get_all(row)
 }
 
 test "a long view is filled, written, copied and read to its end" {
-  samples = List.filled_by(5000, index => Int(index))
   (from, to) = each((0, 1), (1, 0), (0, 4999), (4999, 0), (0, 5000), (5000, 0))
-  var expected = List.filled(12_000, -1)
-  for start in [from, to] {
-    for index, sample in samples { expected[start + index] = sample }
-  }
-
+  before = long_row([from])
   var plain = Unwatched<Int>.new(12_000, 0)
-  expect shifted(edit plain, samples, from, to) == expected
-  expect Watched<Int>.run(12_000, (edit scratch) => shifted(edit scratch, samples, from, to))
-    == expected
-}
-
-fn after_a_copy<S: Scratch<Int>>(edit scratch: S, from: Shape, to: Shape, count: Int) -> List<Int> {
-  row = scratch.carve("row", 0, scratch.size())
-  scratch.set_all(row, List.filled_by(row.size, index => index + 1))
-  scratch.copy_all(
-    row.strided(from.first, from.stride, count),
-    row.strided(to.first, to.stride, count),
-  )
-
-  scratch.get_all(row)
-}
-
-// What that leaves in eight cells, which has to be the same on both buffers.
-fn eight_after_a_copy(from: (Int, Int), to: (Int, Int), count: Int) -> Text {
-  source = Shape { first: from.0, stride: from.1 }
-  target = Shape { first: to.0, stride: to.1 }
-  var watched = Watched<Int>.new(8), plain = Unwatched<Int>.new(8, 0)
-  cells = after_a_copy(edit plain, source, target, count)
-  expect after_a_copy(edit watched, source, target, count) == cells
-  "{cells}"
-}
-
-test eight_after_a_copy {
-  (0, 1), (1, 1), 7   => "[1, 1, 2, 3, 4, 5, 6, 7]"
-  (6, -1), (7, -1), 7 => "[1, 1, 2, 3, 4, 5, 6, 7]"
-  (1, 1), (0, 1), 7   => "[2, 3, 4, 5, 6, 7, 8, 8]"
-  (0, 2), (1, 2), 4   => "[1, 1, 3, 3, 5, 5, 7, 7]"
-  (0, 1), (7, -1), 8  => "[8, 7, 6, 5, 4, 3, 2, 1]"
+  expect fill_and_write(edit plain, from) == before
+  expect Watched<Int>.run(12_000, (edit scratch) => fill_and_write(edit scratch, from)) == before
+  expect after_a_copy(before, (from, 1, 5000), (to, 1, 5000)) == long_row([from, to])
 }
 
 test "on an Unwatched, a copy with any one stride moves each value, and takes no more memory" {
