@@ -3,7 +3,7 @@
 # bytes. Here every name has 20, the fault has every line that can come before its origin, and there's
 # another fault for each level. With --writes, each level also leaves an unread write.
 set -eu
-. test/output_helpers
+. test/helpers
 
 if [ "${1:-}" = --writes ]; then
   has_writes=true depths=200000

@@ -2,7 +2,7 @@
 # Ends a test on every mix of one to three buffers, each with no fault, one or 400. It has to show
 # just what a run shows of each, however much there is to say about the others.
 set -eu
-. test/output_helpers
+. test/helpers
 
 cat > "$folder/failing.tests" <<'END'
 import scratch_buffer { Watched, panic_on_faults }
@@ -65,21 +65,38 @@ add_ending() {
 
 run -v
 
-# Prints "failed" if the test with this title did, and a line for each part of a report that it shows.
+# The runner prints this for each test that fails, where a part of a report may have several lines:
+#
+#   failing.tests:20: failed: "TITLE"
+#     it stopped: …
+#     logged  NAME = 1 fault
+#   call 3 in step …
+#     again: …
+#
+# For the test with this title, this prints "failed" if it did, and then each part that it shows, on
+# one line and without its name. A run and an ending name their parts differently.
 outcome() {
-  awk -v title="failed: \"$1\"" '
-    / failed: "/ { is_wanted = index($0, title); if (is_wanted) printf "failed" }
-    /^  (logged |again:)/ || / failed: "/ { in_part = 0 }
-    is_wanted && /^  logged  [^ ]*(faults|unread)[^ ]* = / { in_part = 1; sub(/^[^=]*= /, "\n") }
-    in_part { printf "%s|", $0 }
-    END { print "" }
-  ' "$folder/output" | sed '/^$/d'
+  awk -v heading="failed: \"$1\"" '
+    function end_part() { if (part != "") print part; part = "" }
+
+    # A part goes on until the next value, the end of its test or the next test.
+    /^  (logged |again:)/ || / failed: "/ { end_part() }
+    / failed: "/ { is_wanted = index($0, heading); if (is_wanted) print "failed" }
+
+    # The value "misused" is left out, since a run has none.
+    is_wanted && /^  logged  [^ ]*(faults|unread)[^ ]* = / { sub(/^[^=]*= /, ""); part = $0; next }
+    part != "" { part = part "|" $0 }
+    END { end_part() }
+  ' "$folder/output"
 }
 
+# If that found nothing, every comparison below would pass. A run has "failed" and two parts.
 [ "$(outcome "run a400" | wc -l)" = 3 ]
+
 while read -r mix; do
-  for buffer in $mix; do outcome "run $buffer"; done |
-    awk '$0 != "failed" || !seen++' | sort > "$folder/wanted"
+  # An ending fails once, however many of the runs do. No two buffers have a part in common, since
+  # each names its own buffer, so "failed" is the only line that `sort -u` can drop.
+  for buffer in $mix; do outcome "run $buffer"; done | sort -u > "$folder/wanted"
   if ! outcome "end $mix" | sort | diff "$folder/wanted" -; then
     echo "a test that ends on $mix doesn't show what their runs do"
     exit 1

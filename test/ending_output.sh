@@ -1,7 +1,7 @@
 #!/bin/sh
 # Checks what a user sees when a test ends on buffers that it made with Watched.new.
 set -eu
-. test/output_helpers
+. test/helpers
 
 cat > "$folder/failing.tests" <<'END'
 import scratch_buffer { Fault, Scratch, Watched, panic_on_faults }

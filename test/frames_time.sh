@@ -2,10 +2,7 @@
 # 5 million frames that each rewind have to take under 10 seconds, whether or not they release their
 # regions first, and however many older regions there are.
 set -eu
-
-mkdir -p tmp
-folder=$(mktemp -d tmp/frames_time.XXXXXX)
-trap 'rm -r "$folder"' EXIT
+. test/helpers
 
 stet build bench/frames.stet -o "$folder/frames"
 for older_regions in 0 100000; do

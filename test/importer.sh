@@ -1,15 +1,9 @@
 #!/bin/sh
-# The tests in tests/ are inside the package, where == works on private fields anyway. So this runs
-# one in a project of its own, which adds the package and grants it nothing.
+# The tests in tests/ are inside the package, where == works on private fields anyway. So these
+# run in a project of their own.
 set -eu
-
-package=$PWD
-mkdir -p tmp
-folder=$(mktemp -d "$package/tmp/importer.XXXXXX")
-trap 'rm -r "$folder"' EXIT
-cd "$folder"
-cp "$package/package.stet" .
-stet add "$package" local/scratch_buffer
+. test/helpers
+become_an_importer
 
 cat > main.stet <<'END'
 import local/scratch_buffer { Fault, Mark, Report, Scratch, Unwatched, View, Watched }

@@ -2,7 +2,7 @@
 # Checks what a user sees when Watched.run stops a test. Only the test runner is shown a panic's
 # values, so this writes tests that fail, and reads what the runner prints.
 set -eu
-. test/output_helpers
+. test/helpers
 
 cat > "$folder/failing.tests" <<'END'
 import scratch_buffer { Scratch, Watched }

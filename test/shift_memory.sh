@@ -1,15 +1,12 @@
 #!/bin/sh
 # A program that shifts 50 million cells of an Unwatched has to peak within 10 MB of one that doesn't.
 set -eu
+. test/helpers
 
 if ! /usr/bin/time -f %M true 2> /dev/null; then
   echo "this needs GNU time" > "$SKIP_FILE"
   exit 0
 fi
-
-mkdir -p tmp
-folder=$(mktemp -d tmp/shift_memory.XXXXXX)
-trap 'rm -r "$folder"' EXIT
 
 stet build bench/shift.stet -o "$folder/shift"
 

@@ -1,8 +1,18 @@
-# For the scripts that write failing tests to $folder/failing.tests, and read what the runner prints.
+# What the scripts share. Each gets a new $folder, which is removed when the script ends.
 
 mkdir -p tmp
-folder=$(mktemp -d tmp/output.XXXXXX)
+folder=$(mktemp -d "$PWD/tmp/script.XXXXXX")
 trap 'rm -r "$folder"' EXIT
+
+# Makes the folder a project of its own, which adds the package and grants it nothing, and goes there.
+become_an_importer() {
+  package=$PWD
+  cd "$folder"
+  cp "$package/package.stet" .
+  stet add "$package" local/scratch_buffer
+}
+
+# The rest is for scripts that write tests to $folder/failing.tests, and read what the runner prints.
 
 # Runs the tests with these options. They have to fail.
 run() {
