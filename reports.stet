@@ -15,54 +15,19 @@ pub data UnreadWrite { write: Access, fate: Fate }
 pub data Report { faults: List<Fault>, unread: List<UnreadWrite> }
 
 Report is Shown {
-  fn text(self) -> Text { "{@fault_text(Int.max_value())}\n{@unread_text()}" }
-}
-
-// Leaves out any faults that would begin after `room` bytes.
-fn Report.fault_text(self, room: Int) -> Text {
-  var text = @faults.size.with_noun("fault", "faults")
-  for fault in @faults {
-    if text.size > room { return "{text}\n…" }
-    text.add("\n{fault}")
+  fn text(self) -> Text {
+    var text = @fault_heading()
+    for fault in @faults { text.add("\n{fault}") }
+    "{text}\n{@unread_text()}"
   }
-
-  text
 }
 
-fn Report.unread_text(self) -> Text {
+internal fn Report.fault_heading(self) -> Text { @faults.size.with_noun("fault", "faults") }
+
+internal fn Report.unread_text(self) -> Text {
   heading = @unread.size.with_noun("write was never read", "writes were never read")
   ([heading].list() + unread_lines(@unread)).join("\n")
 }
-
-// A test cuts each of a panic's values after this many.
-const bytes_shown = 2000
-
-// One of a report's two parts, for a panic, which would show a Text quoted and on one line. Wording
-// all of a deep report can outlast a test's time limit, so a part isn't worded until it's shown,
-// and the faults only as far as a test shows them.
-internal type Section { report: read Report, part: Part }
-
-type Part = faults | unread
-
-Section is Shown {
-  fn text(self) -> Text {
-    match @part {
-      :faults => @report.fault_text(bytes_shown)
-      :unread => @report.unread_text()
-    }
-  }
-}
-
-// Sections that have to share one of a panic's values.
-internal data Sections { all: [Section] }
-
-Sections is Shown {
-  fn text(self) -> Text { @all.map(section => "{section}").join("\n") }
-}
-
-internal fn Report.fault_section(self) -> Section { Section { report: self, part: :faults } }
-
-internal fn Report.unread_section(self) -> Section { Section { report: self, part: :unread } }
 
 // The unread writes that one step made to one region, and that met the same fate. Regions may
 // share a name, so it takes their start to tell them apart.

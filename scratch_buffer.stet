@@ -4,7 +4,7 @@ pub module
 
 import ./faults
 import ./marks
-import ./reports { Section, Sections }
+import ./reports
 import ./unwatched
 import ./views
 import ./watched
@@ -88,30 +88,5 @@ internal fn Scratch.copy_in_order(edit self, from: View, to: View) fails Self.Fa
 pub fn panic_on_faults(all: [Report]) {
   claim every report in all { report.faults.is_empty() }
 
-  var misused = List<Size>(), faults = List<Section>(), unread = List<Section>()
-  for position, report in all {
-    if report.faults.is_empty() { continue }
-    misused.push(position)
-    faults.push(report.fault_section())
-    unread.push(report.unread_section())
-  }
-
-  // A test cuts each value short by itself, so a buffer with its own can't be crowded out. But a
-  // panic has a fixed number of values, so any buffers after the third share its two. The faults
-  // come first, since the unread writes may take too long to word.
-  match misused.size {
-    0 => {}
-    1 => panic("a scratch buffer was misused: {misused} {faults[0]} {unread[0]}")
-    2 => panic(
-      "scratch buffers were misused: {misused} {faults[0]} {faults[1]} {unread[0]} {unread[1]}"
-    )
-    else => {
-      other_faults = Sections { all: faults[2..] }
-      other_unread = Sections { all: unread[2..] }
-      panic("""
-        scratch buffers were misused: {misused}
-        {faults[0]} {faults[1]} {other_faults} {unread[0]} {unread[1]} {other_unread}
-        """)
-    }
-  }
+  watched.end_test(all)
 }

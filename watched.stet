@@ -2,6 +2,8 @@
 
 must only panic explicitly
 
+part ending
+
 import ./faults { Access, Action, Call, CellRecord, Fault, Origin, Problem, Region, Stamp }
 import ./marks { Mark }
 import ./reports { Fate, Report, UnreadWrite }
@@ -556,35 +558,6 @@ pub fn Watched.check(self) fails Report {
   claim if fails Report(report) { identical(report, @report()) }
 
   if not @faults.is_empty() { fail @report() }
-}
-
-// Runs a test's code with a new buffer, and passes on its result or its own failure. But if there's
-// any fault, caught or not, it panics with the report, because a test shows much more of a panic
-// than of a failure: the first 2,000 bytes about the faults, and as much about the unread writes.
-// Put `expect` around this call: an `expect` inside `code` would end the test at a fault, before
-// the report could be shown, as a panic there does. `name` is the buffer's name, as in `new`.
-pub fn Watched.run<T: Copy + Owned, R: Owned, E>(
-  size: Size,
-  code: fn(edit Watched<T>) -> R fails E,
-  name: Str = "",
-) -> R fails E {
-  var scratch = Watched<T>.new(size, name)
-  outcome = code(edit scratch) catch problem {
-    scratch.panic_on_fault()
-    fail problem
-  }
-
-  scratch.panic_on_fault()
-  outcome
-}
-
-fn Watched.panic_on_fault(self) {
-  @check() catch report {
-    // A test cuts each value short by itself, so with two, the faults can't crowd out the rest.
-    faults = report.fault_section()
-    unread = report.unread_section()
-    panic("the scratch buffer was misused: {faults} {unread}")
-  }
 }
 
 fn Watched.add_region(edit self, name: Str, start: Size, size: Size, parent_id: Size?) -> View {
