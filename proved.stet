@@ -321,7 +321,7 @@ pub fn lend_to_a_helper(
   spec start = work.position(0) + first
 
   proved require scratch.can_lend(work, first, size)
-  claim succeeds and scratch.is_live(work) and scratch.keeps_owners(old scratch, 0, 0)
+  claim succeeds and scratch.is_live(work) and scratch.keeps_all_owners(old scratch)
   claim scratch.keeps_cells(old scratch, start, size)
   claim every cell in start..start + size { scratch.meaning(cell) is :blank }
 
@@ -381,7 +381,7 @@ pub fn rewind_after_a_helper(
 ) -> List<View> {
   claim succeeds
   claim scratch.region_count() == (old scratch).region_count()
-  claim scratch.keeps_owners(old scratch, 0, 0) and scratch.keeps_views(old scratch)
+  claim scratch.keeps_all_owners(old scratch) and scratch.keeps_views(old scratch)
   claim scratch.keeps_cells(old scratch, work.lease.start, work.lease.size)
   claim if succeeds {
     every view in result { scratch.has_ended(view) }
@@ -430,9 +430,9 @@ pub type Attempt =
 pub fn use_a_foreign_view(edit scratch: Watched<Int>, view: View, attempt: Attempt) {
   proved require view.buffer_name != scratch.name
   claim fails and scratch.faults.last() is some(fault) and fault.problem is :foreign_view
-  claim scratch.keeps_cells(old scratch, 0, 0) and scratch.keeps_last_writes(old scratch, none)
-  claim scratch.keeps_views(old scratch) and scratch.keeps_free_cells(old scratch, 0, 0)
-  claim scratch.keeps_unread(old scratch) and scratch.keeps_owners(old scratch, 0, 0)
+  claim scratch.keeps_all_cells(old scratch) and scratch.keeps_all_last_writes(old scratch)
+  claim scratch.keeps_views(old scratch) and scratch.keeps_all_free_cells(old scratch)
+  claim scratch.keeps_unread(old scratch) and scratch.keeps_all_owners(old scratch)
 
   match attempt {
     :carve_inner(first, size) => _ = scratch.carve_inner(view, "region", first, size)
@@ -487,7 +487,7 @@ pub fn get_a_view(edit scratch: Watched<Int>, view: View) -> List<Int> {
     }
   }
 
-  claim scratch.keeps_cells(old scratch, 0, 0)
+  claim scratch.keeps_all_cells(old scratch)
   claim scratch.faults.size == old scratch.faults.size + (if fails { 1 } else { 0 })
 
   scratch.get_all(view)

@@ -163,30 +163,30 @@ pub unique type Watched<T: Copy + Owned> {
   // Only a write, an inner carve, a reset, a release or a rewind changes what a cell means, and not
   // if it's refused.
   claim every pub method {
-    if fails { @keeps_cells(old self, 0, 0) }
+    if fails { @keeps_all_cells(old self) }
   }
   claim every pub method except [set, store, carve_inner, reset, release, rewind] {
-    @keeps_cells(old self, 0, 0)
+    @keeps_all_cells(old self)
   }
 
   // Only a carve, a release or a rewind changes which cells are free, and not if it's refused.
-  claim every pub method except [carve, release, rewind] { @keeps_free_cells(old self, 0, 0) }
+  claim every pub method except [carve, release, rewind] { @keeps_all_free_cells(old self) }
   claim every pub method {
-    if fails { @keeps_free_cells(old self, 0, 0) }
+    if fails { @keeps_all_free_cells(old self) }
   }
 
   // Only a call that makes or ends a region changes who owns a cell, and not if it's refused.
   claim every pub method except [carve, carve_inner, reset, release, rewind] {
-    @keeps_owners(old self, 0, 0)
+    @keeps_all_owners(old self)
   }
   claim every pub method {
-    if fails { @keeps_owners(old self, 0, 0) }
+    if fails { @keeps_all_owners(old self) }
   }
 
   // A cell's last writer outlasts a reset, a release and a new owner.
-  claim every pub method except [set, store] { @keeps_last_writes(old self, none) }
+  claim every pub method except [set, store] { @keeps_all_last_writes(old self) }
   claim every pub method {
-    if fails { @keeps_last_writes(old self, none) }
+    if fails { @keeps_all_last_writes(old self) }
   }
 
   // Only a read, a write, an inner carve, a reset, a release or a rewind changes the unread

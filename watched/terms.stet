@@ -88,6 +88,8 @@ pub spec fn Watched.keeps_cells(self, before: Watched<T>, start: Int, count: Int
   }
 }
 
+pub spec fn Watched.keeps_all_cells(self, before: Watched<T>) -> Bool { @keeps_cells(before, 0, 0) }
+
 pub spec fn Watched.keeps_lent_cells(self, view: View, before: Watched<T>) -> Bool {
   every cell in 0..@entries.size {
     if before.is_lent(view, cell) { identical(@meaning(cell), before.meaning(cell)) }
@@ -143,11 +145,19 @@ pub spec fn Watched.keeps_owners(self, before: Watched<T>, start: Int, count: In
   }
 }
 
+pub spec fn Watched.keeps_all_owners(self, before: Watched<T>) -> Bool {
+  @keeps_owners(before, 0, 0)
+}
+
 // The same cells are free as before, apart from the `count` that begin at `start`.
 pub spec fn Watched.keeps_free_cells(self, before: Watched<T>, start: Int, count: Int) -> Bool {
   every cell in 0..@owners.size {
     start <= cell < start + count or (@owners[cell] is none) == (before.owners[cell] is none)
   }
+}
+
+pub spec fn Watched.keeps_all_free_cells(self, before: Watched<T>) -> Bool {
+  @keeps_free_cells(before, 0, 0)
 }
 
 // The view's region owns all of its cells, and no other cell has a new owner.
@@ -257,6 +267,10 @@ pub spec fn Watched.keeps_last_writes(self, before: Watched<T>, written: Int?) -
   every cell in 0..@entries.size {
     written == cell or identical(@last_write(cell), before.last_write(cell))
   }
+}
+
+pub spec fn Watched.keeps_all_last_writes(self, before: Watched<T>) -> Bool {
+  @keeps_last_writes(before, none)
 }
 
 // The latest call is the last write of the cell at this index, and of no other.
@@ -393,17 +407,17 @@ pub spec fn Watched.is_taken_since(self, mark: Mark, cell: Int) -> Bool {
   0 <= cell < @owners.size and @owners[cell] is some(id) and @slots[id].serial >= mark.carve_count
 }
 
-// Every region that's remembered is just as it was before, apart from which ones are inside it.
-spec fn Watched.is_left_of(self, before: Watched<T>) -> Bool {
-  before.keeps_nesting(self) and every id, slot in @slots {
-    identical(slot.region, before.slots[id].region)
-      and identical(slot.released, before.slots[id].released)
+// Whether the other buffer's regions are this one's oldest. Each is the same in both, apart from
+// which regions are inside it.
+spec fn Watched.starts_with_regions_of(self, other: Watched<T>) -> Bool {
+  @keeps_nesting(other) and every id, slot in other.slots {
+    identical(slot.region, @slots[id].region) and identical(slot.released, @slots[id].released)
   }
 }
 
 // It remembers just the regions from before the mark, and those are as they were.
 pub spec fn Watched.forgets_only_regions_since(self, mark: Mark, before: Watched<T>) -> Bool {
-  @is_left_of(before)
+  before.starts_with_regions_of(self)
     and every id, slot in before.slots { (id < @slots.size) == (slot.serial < mark.carve_count) }
 }
 
@@ -443,7 +457,7 @@ pub spec fn Watched.discards_unread_in_regions_since(self, mark: Mark, before: W
 
 // The regions that there were are as they were, and any others were carved since the mark.
 pub spec fn Watched.only_added_regions_since(self, mark: Mark, before: Watched<T>) -> Bool {
-  before.is_left_of(self)
+  @starts_with_regions_of(before)
     and @carve_count >= mark.carve_count
     and every id, slot in @slots { (id < before.slots.size) == (slot.serial < mark.carve_count) }
 }
@@ -499,7 +513,7 @@ spec fn Watched.only_removed_inside(self, outer_id: Size, before: Watched<T>) ->
 spec fn Watched.only_rewound_toward(self, mark: Mark, before: Watched<T>) -> Bool {
   identical(self, Watched { ..before, slots: @slots, owners: @owners, entries: @entries })
     and @entries.size == before.entries.size
-    and @is_left_of(before)
+    and before.starts_with_regions_of(self)
     and (every id in @slots.size..before.slots.size { before.slots[id].serial >= mark.carve_count })
     and every cell, last in @entries {
       is_same_or_given_back(last, before.entries[cell])
