@@ -445,7 +445,8 @@ pub fn use_a_foreign_view(edit scratch: Watched<Int>, view: View, attempt: Attem
   }
 }
 
-// The calls on whole views are written once for any Scratch, so their claims on a Watched are here.
+// A Watched gets its calls on whole views from the trait Scratch, where a claim can't use a
+// Watched's terms. So their claims are here.
 
 pub fn fill_a_view(edit scratch: Watched<Int>, view: View, value: Int) {
   claim succeeds == reaches_first(old scratch, view, view.size)

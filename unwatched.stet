@@ -70,18 +70,26 @@ pub Unwatched<T> is Scratch<T> {
 
   fn use(edit self, take held: T) -> T fails nothing { held }
 
-  // Nothing here can tell in what order cells are copied. So if the views have the same stride,
-  // this starts at the end that the values move toward, and reads each cell before it's written.
+  // Nothing here can tell in what order cells are copied. With one stride, every value moves the
+  // same distance, so this starts at the end that they move toward, and reads each cell before it's
+  // written.
   fn copy_all(edit self, from: View, to: View) fails nothing {
-    count = from.size
-    if not (from.has_same_stride(to) and 0 < count <= to.size) {
+    // An empty view has no ends, and may start outside the array. A view that's too short is a
+    // mistake, whose stray writes go one at a time, and panic at the first that leaves the array.
+    if from.stride != to.stride or from.size == 0 or to.size < from.size {
       @copy_in_order(from, to)
-    } else if from.has_no_gaps() {
-      move_run(edit @cells, from.lowest_cell(count), to.lowest_cell(count), count)
-    } else if to.is_ahead_of(from) {
-      for index in reverse 0..count { @set(to, index, @get(from, index)) }
+      return
+    }
+
+    distance = to.start - from.start
+    moves_to_later_indexes = if from.stride < 0 { distance < 0 } else { distance > 0 }
+    if from.stride is 1 | -1 {
+      (lowest, _) = from.ends()
+      move_run(edit @cells, lowest, lowest + distance, from.size)
+    } else if moves_to_later_indexes {
+      for index in reverse 0..from.size { @set(to, index, @get(from, index)) }
     } else {
-      for index in 0..count { @set(to, index, @get(from, index)) }
+      for index in 0..from.size { @set(to, index, @get(from, index)) }
     }
   }
 }

@@ -10,8 +10,8 @@ internal data Lease { region_id: Size, serial: Int, generation: Int, start: Size
 pub type View {
   pub readonly buffer_name: Frozen<Text>?,  // It's shared, so that cutting a view never allocates.
   internal readonly lease: Lease,
-  start: Int,
-  stride: Int,
+  internal readonly start: Int,
+  internal readonly stride: Int,
   pub readonly size: Size,
 }
   claim every index in 0..@size { @lease.covers(@start + @stride * index) }
@@ -88,17 +88,6 @@ pub fn View.generation(self) -> Int { @lease.generation }
 
 pub fn View.has(self, index: Int) -> Bool { 0 <= index < @size }
 
-internal fn View.has_unit_stride(self) -> Bool { @stride == 1 }
-
-internal fn View.has_no_gaps(self) -> Bool { @stride == 1 or @stride == -1 }
-
-internal fn View.has_same_stride(self, other: View) -> Bool { @stride == other.stride }
-
-// Whether this starts past the other's start, in the direction that its indexes go.
-internal fn View.is_ahead_of(self, other: View) -> Bool {
-  if @stride < 0 { @start < other.start } else { @start > other.start }
-}
-
 // Returns the cell that an inner carve counts from. An empty view may start anywhere, but a region
 // that's carved in it has to be inside the view's own, so there it's that region's nearest end.
 internal fn View.carving_start(self) -> Int {
@@ -124,11 +113,8 @@ internal fn View.may_overlap(self, other: View) -> Bool {
   low <= other_high and other_low <= high
 }
 
-// Returns the lowest cell of the first `count` indexes, of which there's at least one.
-internal fn View.lowest_cell(self, count: Size) -> Int { min(@start, @plain_cell(count - 1)) }
-
 // Returns the lowest and highest cells of a view that isn't empty.
-fn View.ends(self) -> (Int, Int) {
+internal fn View.ends(self) -> (Int, Int) {
   last = @plain_cell(@size - 1)
   (min(@start, last), max(@start, last))
 }

@@ -236,20 +236,17 @@ pub fn Watched.new(size: Size, name: Str = "") -> Watched<T> {
   }
 }
 
-// ## The calls
+// ## The calls, which the trait Scratch describes
 
 pub Watched<T> is Scratch<T> {
   fn size(self) -> Size { @entries.size }
 
-  // Names the work that the next calls are doing, so that a report can say who read or wrote a
-  // cell.
   fn step(edit self, name: Str) {
     claim @now.step.value == name and @now.number == old @now.number
 
     @now.step = Frozen.of(Text(name))
   }
 
-  // Makes a region of `size` cells that no other region has, and returns a view of all of it.
   fn carve(edit self, name: Str, start: Int, size: Int) -> View fails Fault {
     claim succeeds == (old self).has_room(start, size)
     claim if succeeds { @is_live(result) and result.size == size }
@@ -277,8 +274,6 @@ pub Watched<T> is Scratch<T> {
     @add_region(name, start, size, none)
   }
 
-  // Lends `size` cells of a view, from index `first` on, to a new region inside the view's own, and
-  // returns a view of all of it. Their values become stale, and no outer view reaches them.
   fn carve_inner(edit self, view: View, name: Str, first: Int, size: Int) -> View fails Fault {
     claim succeeds == (old self).can_lend(view, first, size)
     claim if succeeds {
@@ -324,9 +319,7 @@ pub Watched<T> is Scratch<T> {
     @add_region(name, start, size, parent_id)
   }
 
-  // Begins a new generation of the view's whole region, and returns a view of all of it. Its older
-  // views stop working, its values become stale, and every region inside it is released. Apart from
-  // those regions' cells, this doesn't visit any, however many there are.
+  // Apart from the cells of the regions that it releases, this visits none, however many there are.
   fn reset(edit self, view: View) -> View fails Fault {
     claim succeeds == (old self).is_live(view)
     claim if succeeds { @is_live(result) and result.is_whole_region_of(view) }
@@ -347,8 +340,6 @@ pub Watched<T> is Scratch<T> {
     views.whole(@name, Lease { ..view.lease, generation })
   }
 
-  // Ends the view's whole region and every region inside it, so that its cells can be carved again.
-  // Their views stop working. An inner region's cells go back to the one that it was carved from.
   fn release(edit self, view: View) fails Fault {
     claim succeeds == (old self).is_live(view)
     claim if succeeds { @ends_only_region_of(view, old self) } else { @keeps_views(old self) }
@@ -376,7 +367,6 @@ pub Watched<T> is Scratch<T> {
     @remove_region(view.lease.region_id)
   }
 
-  // Returns a mark of this moment, for `rewind`. It doesn't count as a call.
   fn mark(self) -> Mark {
     claim result.buffer_name == @name
     claim every view: View {
@@ -386,8 +376,8 @@ pub Watched<T> is Scratch<T> {
     marks.after(@name, @carve_count)
   }
 
-  // Releases every region that was carved since the mark, and is still there. Then it forgets
-  // them, and those that were already released. Their views never work again.
+  // This also forgets the regions since the mark, even those that were already released. Their
+  // views never work again.
   fn rewind(edit self, mark: Mark) fails Fault {
     claim succeeds == (mark.buffer_name == @name)
     claim terminates
@@ -411,7 +401,6 @@ pub Watched<T> is Scratch<T> {
     }
   }
 
-  // Reads a value in order to use it.
   fn get(edit self, view: View, index: Int) -> T fails Fault {
     claim if not (old self).reaches(view, index) { fails }
     claim if (old self).reaches(view, index) {
@@ -452,7 +441,6 @@ pub Watched<T> is Scratch<T> {
     @put(write, :value(value))
   }
 
-  // Reads a cell in order to copy it, which is allowed even if it's unwritten or stale.
   fn load(edit self, view: View, index: Int) -> Held<T> fails Fault {
     claim succeeds == (old self).reaches(view, index)
     claim if succeeds {
@@ -471,7 +459,6 @@ pub Watched<T> is Scratch<T> {
     Held { content: @fetch(access) }
   }
 
-  // Writes what `load` returned, in this buffer or another. A meaningless value stays meaningless.
   fn store(edit self, view: View, index: Int, take held: Held<T>) fails Fault {
     claim succeeds == (old self).reaches(view, index)
     claim if succeeds { @keeps_cells(old self, view.position(index), 1) }
@@ -498,7 +485,6 @@ pub Watched<T> is Scratch<T> {
     @put(write, content)
   }
 
-  // Takes the value out of what `load` returned, in order to use it.
   fn use(edit self, take held: Held<T>) -> T fails Fault {
     claim match (old held).meaning() {
       :value(value) => succeeds and identical(result, value)

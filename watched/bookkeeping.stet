@@ -152,7 +152,7 @@ fn Watched.access_problem(self, view: View, index: Int) -> Problem? {
 
 fn Watched.carving_problem(self, view: View, first: Int, size: Int) -> Problem? {
   if @view_problem(view) is some(problem) { return problem }
-  if not view.has_unit_stride() { return :strided_view }
+  if view.stride != 1 { return :strided_view }
   _ = view.slice(first, size) catch _ { return :outside_view }
   none
 }
