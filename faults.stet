@@ -39,28 +39,32 @@ pub fn Region.outer_names(self) -> List<Text> {
 }
 
 // What a report's text calls the region.
-internal fn Region.full_name(self) -> Text {
-  path = if @parent is some(parent) { "{parent.shown_path()}/{@name}" } else { @name }
-  if @buffer_name is some(buffer) { "{buffer}/{path}" } else { path }
+internal fn Region.label(self) -> Text {
+  if @buffer_name is some(buffer) { "{buffer}/{@shown_path()}" } else { @shown_path() }
 }
 
 // A test cuts a report short, so a whole path of any length could crowd out a fault's origin.
 const longest_whole_path = 10
 const last_names_shown = 8
 
-// The part of an inner region's path that comes before its own name, if this is its parent.
-fn OuterRegion.shown_path(self) -> Text {
-  var names: List<Str> = [@name], outermost: read OuterRegion = self, path_size = 2
-  while outermost.parent is some(outer) {
-    outermost = outer.value
-    path_size += 1
-    if path_size <= longest_whole_path { names.push(outermost.name) }
+// The whole path if it's short, and otherwise its first name, a count and its last few names.
+fn Region.shown_path(self) -> Text {
+  if @parent is none { return @name }
+
+  // This runs for each unread write, so it doesn't gather every name, as `outer_names` would.
+  var first: Str = @name, last: List<Str> = [@name], name_count = 1
+  var next: read Frozen<OuterRegion>? = @parent
+  while next is some(outer) {
+    first = outer.name
+    name_count += 1
+    if name_count <= longest_whole_path { last.push(outer.name) }
+    next = outer.parent
   }
 
-  names.reverse()
-  if path_size <= longest_whole_path { return names.join("/") }
-  left_out = path_size - 1 - last_names_shown
-  "{outermost.name}/({left_out} more)/{names.last_items(last_names_shown - 1).join("/")}"
+  last.reverse()
+  if name_count <= longest_whole_path { return last.join("/") }
+  left_out = name_count - 1 - last_names_shown
+  "{first}/({left_out} more)/{last.last_items(last_names_shown).join("/")}"
 }
 
 pub type Action = get | set | load | store
@@ -142,14 +146,14 @@ Stamp is Shown {
 
 Region is Shown {
   fn text(self) -> Text {
-    "{@full_name()} (generation {@generation}, {@size.with_noun("cell", "cells")} from {@start})"
+    "{@label()} (generation {@generation}, {@size.with_noun("cell", "cells")} from {@start})"
   }
 }
 
 // The number in brackets counts from the start of the region, whichever view was used.
 Access is Shown {
   fn text(self) -> Text {
-    place = "{@region.full_name()}[{@cell - @region.start}]"
+    place = "{@region.label()}[{@cell - @region.start}]"
     "{@action.name} {place} (cell {@cell}, generation {@region.generation}), {@stamp}"
   }
 }

@@ -40,7 +40,7 @@ fn unread_lines(unread: [UnreadWrite]) -> List<Text> {
     write = each.write
     batch = Batch {
       step: write.stamp.step.value,
-      region: write.region.full_name(),
+      region: write.region.label(),
       region_start: write.region.start,
       fate: each.fate.wording(),
     }
