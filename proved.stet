@@ -1,4 +1,5 @@
 // Laws about whole runs of calls. This file is only here for its proofs, and users can't import it.
+// The laws are in the order of "What's proved" in README.md, under the same headings.
 
 import ./faults { Origin }
 import ./marks { Mark }
@@ -7,6 +8,15 @@ import ./scratch_buffer { Scratch, panic_on_faults }
 import ./unwatched { Unwatched }
 import ./views { View }
 import ./watched { Held, Watched }
+
+// ## Correct code
+
+// Each access claims that it needs the view's region to own the cell. This says when it does.
+pub proof fn a_region_owns_what_it_has_not_lent(scratch: Watched<Int>, view: View, cell: Int) {
+  require scratch.is_live(view) and view.region_has(cell)
+
+  claim scratch.owns(view, cell) == not scratch.is_lent(view, cell)
+}
 
 // Any call that changes a buffer, or a comparison of two marks. A Size picks one of the views, held
 // values or marks made so far.
@@ -194,13 +204,7 @@ pub fn reset_watched(edit watched: Watched<Int>, view: View) -> View {
   watched.reset(view)
 }
 
-// `panic_on_faults` claims that it returns only if there's no fault. This says that it then does.
-pub fn end_a_clean_test(all: [Report]) {
-  proved require every report in all { report.faults.is_empty() }
-  claim never panics
-
-  panic_on_faults(all)
-}
+// ## Mistakes
 
 // A cell of a view.
 pub data Spot { view: View, index: Int }
@@ -281,19 +285,38 @@ pub spec fn can_reach(buffers: [Watched<Int>], stop: Stop) -> Bool {
   stop.buffer < buffers.size and buffers[stop.buffer].reaches(stop.view, stop.index)
 }
 
+// The harm: a view outlives a region around it. This carves each region inside the one before, as
+// deep as it's asked to, and then resets or releases the region that it began with.
+pub fn end_a_nest(
+  edit scratch: Watched<Int>,
+  outer: View,
+  cuts: [(Int, Int)],
+  is_reset: Bool,
+) -> List<View> {
+  claim if succeeds {
+    result.size == cuts.size and every view in result { scratch.has_ended(view) }
+  }
+
+  var views = List<View>(), innermost = outer
+  for (first, size) in cuts {
+    invariant identical(innermost, outer)
+      or scratch.is_live(outer) and scratch.is_inside(innermost, outer)
+    invariant every view in views { scratch.is_live(view) and scratch.is_inside(view, outer) }
+
+    innermost = scratch.carve_inner(innermost, "inner", first, size)
+    views.push(innermost)
+  }
+
+  if is_reset { _ = scratch.reset(outer) } else { scratch.release(outer) }
+  views
+}
+
 // Watched claims that a view that has ended stays that way, and each call claims that it refuses a
 // view that isn't live. This joins the two.
 pub proof fn an_ended_view_is_not_live(scratch: Watched<Int>, view: View) {
   require scratch.has_ended(view)
 
   claim not scratch.is_live(view)
-}
-
-// Each access claims that it needs the view's region to own the cell. This says when it does.
-pub proof fn a_region_owns_what_it_has_not_lent(scratch: Watched<Int>, view: View, cell: Int) {
-  require scratch.is_live(view) and view.region_has(cell)
-
-  claim scratch.owns(view, cell) == not scratch.is_lent(view, cell)
 }
 
 // The harm: a view reaches a cell of a region that isn't its own, or one around its own.
@@ -338,31 +361,37 @@ pub fn lend_to_a_helper(
   scratch.release(lent)
 }
 
-// The harm: a view outlives a region around it. This carves each region inside the one before, as
-// deep as it's asked to, and then resets or releases the region that it began with.
-pub fn end_a_nest(
-  edit scratch: Watched<Int>,
-  outer: View,
-  cuts: [(Int, Int)],
-  is_reset: Bool,
-) -> List<View> {
-  claim if succeeds {
-    result.size == cuts.size and every view in result { scratch.has_ended(view) }
+// Any call that goes through a view.
+pub type Attempt =
+  | carve_inner(Int, Int)
+  | get(Int)
+  | set(Int, Int)
+  | load(Int)
+  | store(Int, Held<Int>)
+  | reset
+  | release
+
+// The harm: a view reads or changes something in a buffer whose name differs from its maker's. The
+// claims on both carves, `reset`, `slice` and `strided` say that every view has its maker's name.
+pub fn use_a_foreign_view(edit scratch: Watched<Int>, view: View, attempt: Attempt) {
+  proved require view.buffer_name != scratch.name
+  claim fails and scratch.faults.last() is some(fault) and fault.problem is :foreign_view
+  claim scratch.keeps_all_cells(old scratch) and scratch.keeps_all_last_writes(old scratch)
+  claim scratch.keeps_views(old scratch) and scratch.keeps_all_free_cells(old scratch)
+  claim scratch.keeps_unread(old scratch) and scratch.keeps_all_owners(old scratch)
+
+  match attempt {
+    :carve_inner(first, size) => _ = scratch.carve_inner(view, "region", first, size)
+    :get(index) => _ = scratch.get(view, index)
+    :set(index, value) => scratch.set(view, index, value)
+    :load(index) => _ = scratch.load(view, index)
+    :store(index, held) => scratch.store(view, index, held)
+    :reset => _ = scratch.reset(view)
+    :release => scratch.release(view)
   }
-
-  var views = List<View>(), innermost = outer
-  for (first, size) in cuts {
-    invariant identical(innermost, outer)
-      or scratch.is_live(outer) and scratch.is_inside(innermost, outer)
-    invariant every view in views { scratch.is_live(view) and scratch.is_inside(view, outer) }
-
-    innermost = scratch.carve_inner(innermost, "inner", first, size)
-    views.push(innermost)
-  }
-
-  if is_reset { _ = scratch.reset(outer) } else { scratch.release(outer) }
-  views
 }
+
+// ## Rewinds
 
 // What a helper does with its caller's view, and with those that it has made. A Size picks one.
 pub type Chore =
@@ -415,35 +444,17 @@ pub fn rewind_after_a_helper(
   views
 }
 
-// Any call that goes through a view.
-pub type Attempt =
-  | carve_inner(Int, Int)
-  | get(Int)
-  | set(Int, Int)
-  | load(Int)
-  | store(Int, Held<Int>)
-  | reset
-  | release
+// ## Reports
 
-// The harm: a view reads or changes something in a buffer whose name differs from its maker's. The
-// claims on both carves, `reset`, `slice` and `strided` say that every view has its maker's name.
-pub fn use_a_foreign_view(edit scratch: Watched<Int>, view: View, attempt: Attempt) {
-  proved require view.buffer_name != scratch.name
-  claim fails and scratch.faults.last() is some(fault) and fault.problem is :foreign_view
-  claim scratch.keeps_all_cells(old scratch) and scratch.keeps_all_last_writes(old scratch)
-  claim scratch.keeps_views(old scratch) and scratch.keeps_all_free_cells(old scratch)
-  claim scratch.keeps_unread(old scratch) and scratch.keeps_all_owners(old scratch)
+// `panic_on_faults` claims that it returns only if there's no fault. This says that it then does.
+pub fn end_a_clean_test(all: [Report]) {
+  proved require every report in all { report.faults.is_empty() }
+  claim never panics
 
-  match attempt {
-    :carve_inner(first, size) => _ = scratch.carve_inner(view, "region", first, size)
-    :get(index) => _ = scratch.get(view, index)
-    :set(index, value) => scratch.set(view, index, value)
-    :load(index) => _ = scratch.load(view, index)
-    :store(index, held) => scratch.store(view, index, held)
-    :reset => _ = scratch.reset(view)
-    :release => scratch.release(view)
-  }
+  panic_on_faults(all)
 }
+
+// ## Whole views
 
 // A Watched gets its calls on whole views from the trait Scratch, where a claim can't use a
 // Watched's terms. So their claims are here.
@@ -476,6 +487,16 @@ pub fn set_a_view(edit scratch: Watched<Int>, view: View, values: [Int]) {
   scratch.set_all(view, values)
 }
 
+// Whether a copy is allowed doesn't depend on what its cells hold, or on whether its views overlap.
+pub fn copy_a_view(edit scratch: Watched<Int>, from: View, to: View) {
+  claim succeeds
+    == (reaches_first(old scratch, from, from.size) and reaches_first(old scratch, to, from.size))
+  claim changes_only(scratch, to, old scratch)
+  claim scratch.faults.size == old scratch.faults.size + (if fails { 1 } else { 0 })
+
+  scratch.copy_all(from, to)
+}
+
 pub fn get_a_view(edit scratch: Watched<Int>, view: View) -> List<Int> {
   claim succeeds == every index in 0..view.size {
     (old scratch).reaches(view, index) and (old scratch).meaning(view.position(index)) is :value(_)
@@ -492,16 +513,6 @@ pub fn get_a_view(edit scratch: Watched<Int>, view: View) -> List<Int> {
   claim scratch.faults.size == old scratch.faults.size + (if fails { 1 } else { 0 })
 
   scratch.get_all(view)
-}
-
-// Whether a copy is allowed doesn't depend on what its cells hold, or on whether its views overlap.
-pub fn copy_a_view(edit scratch: Watched<Int>, from: View, to: View) {
-  claim succeeds
-    == (reaches_first(old scratch, from, from.size) and reaches_first(old scratch, to, from.size))
-  claim changes_only(scratch, to, old scratch)
-  claim scratch.faults.size == old scratch.faults.size + (if fails { 1 } else { 0 })
-
-  scratch.copy_all(from, to)
 }
 
 // Whether the first `count` indexes of the view can all be read and written.
