@@ -39,18 +39,16 @@ pub type Command =
 // What the same call returned on a watched buffer and on a plain array.
 pub data Twins<W, P> { watched: W, plain: P }
 
-// Both buffers' marks of one moment, and how many carves had succeeded by then.
-data Marks { watched: Mark, plain: Mark, carves: Int }
-
 // Runs the commands on a watched buffer, and those that it allows on a plain array too. Every value
 // that's read is the same in both, whatever the array held at first. And in both, two marks are
 // equal exactly when no region was carved between them.
-pub fn reads_match_a_plain_array(size: Size, filler: Int, commands: [Command]) -> Bool {
+pub fn reads_and_marks_match_on_both_buffers(size: Size, filler: Int, commands: [Command]) -> Bool {
   claim result
 
   var watched = Watched<Int>.new(size), plain = Unwatched<Int>.new(size, filler)
   var views = List<Twins<View, View>>(), helds = List<Twins<Held<Int>, Int>>()
-  var taken = List<Marks>(), carves = 0
+  var marks = List<Twins<Mark, Mark>>(), carves = 0
+  var carves_before = List<Int>()  // For each of the marks, how many carves had succeeded by then.
   for command in commands {
     invariant every cell, plain_value in plain.cells {
       if watched.meaning(cell) is :value(value) { value == plain_value }
@@ -62,9 +60,9 @@ pub fn reads_match_a_plain_array(size: Size, filler: Int, commands: [Command]) -
     }
 
     invariant watched.mark().carve_count == carves and plain.mark() == watched.mark()
-    invariant every mark in taken {
+    invariant carves_before.size == marks.size and every position, mark in marks {
       mark.watched.buffer_name is none
-        and mark.watched.carve_count == mark.carves
+        and mark.watched.carve_count == carves_before[position]
         and mark.plain == mark.watched
     }
 
@@ -103,14 +101,17 @@ pub fn reads_match_a_plain_array(size: Size, filler: Int, commands: [Command]) -
           watched.release(view.watched)
           plain.release(view.plain)
         }
-        :mark => taken.push(Marks { watched: watched.mark(), plain: plain.mark(), carves })
-        :rewind(pick) => if taken.get(pick) is some(mark) {
+        :mark => {
+          marks.push(Twins { watched: watched.mark(), plain: plain.mark() })
+          carves_before.push(carves)
+        }
+        :rewind(pick) => if marks.get(pick) is some(mark) {
           watched.rewind(mark.watched)
           plain.rewind(mark.plain)
         }
-        :compare(pick, other_pick) => if taken.get(pick) is some(mark)
-            and taken.get(other_pick) is some(other) {
-          should_be_equal = mark.carves == other.carves
+        :compare(pick, other_pick) => if marks.get(pick) is some(mark)
+            and marks.get(other_pick) is some(other) {
+          should_be_equal = carves_before[pick] == carves_before[other_pick]
           if (mark.watched == other.watched) != should_be_equal { return false }
           if (mark.plain == other.plain) != should_be_equal { return false }
         }
@@ -145,7 +146,12 @@ pub fn reads_match_a_plain_array(size: Size, filler: Int, commands: [Command]) -
 // That law is about calls that return. These say that the plain array doesn't panic at any call
 // that a watched buffer allows. They have the same count of carves, so neither allows one past an
 // Int.
-pub fn carve_plainly(edit plain: Unwatched<Int>, watched: Watched<Int>, start: Int, size: Int) {
+pub fn unwatched_carve_never_panics(
+  edit plain: Unwatched<Int>,
+  watched: Watched<Int>,
+  start: Int,
+  size: Int,
+) {
   proved require plain.cells.size == watched.size() and watched.has_room(start, size)
   proved require plain.mark().carve_count < Int.max_value()
   claim never panics
@@ -153,7 +159,7 @@ pub fn carve_plainly(edit plain: Unwatched<Int>, watched: Watched<Int>, start: I
   _ = plain.carve("region", start, size)
 }
 
-pub fn lend_plainly(
+pub fn unwatched_inner_carve_never_panics(
   edit plain: Unwatched<Int>,
   watched: Watched<Int>,
   view: Twins<View, View>,
@@ -168,7 +174,7 @@ pub fn lend_plainly(
   _ = plain.carve_inner(view.plain, "region", first, size)
 }
 
-pub fn access_plainly(
+pub fn unwatched_access_never_panics(
   edit plain: Unwatched<Int>,
   watched: Watched<Int>,
   view: Twins<View, View>,
@@ -182,20 +188,30 @@ pub fn access_plainly(
   plain.store(view.plain, index, plain.use(plain.load(view.plain, index)))
 }
 
-pub fn end_plainly(edit plain: Unwatched<Int>, view: View, step: Str, mark: Mark) -> View {
+pub fn unwatched_reset_never_panics(edit plain: Unwatched<Int>, view: View) -> View {
   proved require view.generation() < Int.max_value()
   claim never panics
   claim result.generation() == view.generation() + 1
+
+  plain.reset(view)
+}
+
+pub fn other_unwatched_calls_never_panic(
+  edit plain: Unwatched<Int>,
+  view: View,
+  step: Str,
+  mark: Mark,
+) {
+  claim never panics
 
   plain.step(step)
   _ = plain.mark()
   plain.rewind(mark)
   plain.release(view)
-  plain.reset(view)
 }
 
 // Nor does a watched buffer panic at a reset, while its counts of generations and calls fit an Int.
-pub fn reset_watched(edit watched: Watched<Int>, view: View) -> View {
+pub fn watched_reset_never_panics(edit watched: Watched<Int>, view: View) -> View {
   proved require view.generation() < Int.max_value()
   proved require watched.latest_call().number < Int.max_value()
   claim never panics
@@ -211,7 +227,7 @@ pub data Spot { view: View, index: Int }
 
 // Copies garbage from each spot to the next, and then uses the last copy. That's always a fault,
 // which names the read where the garbage began, and counts every copy.
-pub fn use_a_copy(edit scratch: Watched<Int>, first: Spot, route: [Spot]) {
+pub fn using_a_copy_of_garbage_is_a_fault(edit scratch: Watched<Int>, first: Spot, route: [Spot]) {
   spec cell = first.view.position(first.index)
 
   proved require scratch.reaches(first.view, first.index)
@@ -252,42 +268,47 @@ pub spec fn began_in(origin: Origin, scratch: Watched<Int>, cell: Int, copies: I
   }
 }
 
-// A cell of a view, in one of several buffers.
-pub data Stop { buffer: Size, view: View, index: Int }
+pub data SpotInBuffer { buffer: Size, spot: Spot }
 
-// Loads a blank cell, passes it through each stop, and uses it in any of the buffers. That's always
-// a fault, whose origin has the name of the buffer where the cell was.
-pub fn use_a_copy_elsewhere(edit buffers: [Watched<Int>], first: Stop, route: [Stop], last: Size) {
+// Loads a blank cell, passes it along a route through any of the buffers, and uses it in any of
+// them. That's always a fault, whose origin has the name of the buffer where the cell was.
+pub fn an_origin_names_its_buffer(
+  edit buffers: [Watched<Int>],
+  first: SpotInBuffer,
+  route: [SpotInBuffer],
+  last: Size,
+) {
   spec name = (old buffers)[first.buffer].name?.value
+  spec cell = first.spot.view.position(first.spot.index)
 
   proved require can_reach(buffers, first) and last < buffers.size
-  proved require every stop in route { can_reach(buffers, stop) }
-  proved require buffers[first.buffer].meaning(first.view.position(first.index)) is :blank
+  proved require every next in route { can_reach(buffers, next) }
+  proved require buffers[first.buffer].meaning(first.spot.view.position(first.spot.index)) is :blank
   claim fails
     and buffers[last].blamed() is some(origin)
     and origin.first_read.region.buffer_name == name
-    and origin.first_read.cell == first.view.position(first.index)
+    and origin.first_read.cell == cell
 
-  var held = buffers[first.buffer].load(first.view, first.index)
-  for stop in route {
+  var held = buffers[first.buffer].load(first.spot.view, first.spot.index)
+  for next in route {
     invariant held.meaning() is :garbage(origin)
       and origin.first_read.region.buffer_name == name
-      and origin.first_read.cell == first.view.position(first.index)
+      and origin.first_read.cell == cell
 
-    buffers[stop.buffer].store(stop.view, stop.index, held)
-    held = buffers[stop.buffer].load(stop.view, stop.index)
+    buffers[next.buffer].store(next.spot.view, next.spot.index, held)
+    held = buffers[next.buffer].load(next.spot.view, next.spot.index)
   }
 
   _ = buffers[last].use(held)
 }
 
-pub spec fn can_reach(buffers: [Watched<Int>], stop: Stop) -> Bool {
-  stop.buffer < buffers.size and buffers[stop.buffer].reaches(stop.view, stop.index)
+pub spec fn can_reach(buffers: [Watched<Int>], place: SpotInBuffer) -> Bool {
+  place.buffer < buffers.size and buffers[place.buffer].reaches(place.spot.view, place.spot.index)
 }
 
 // The harm: a view outlives a region around it. This carves each region inside the one before, as
 // deep as it's asked to, and then resets or releases the region that it began with.
-pub fn end_a_nest(
+pub fn ending_a_region_ends_those_inside_it(
   edit scratch: Watched<Int>,
   outer: View,
   cuts: [(Int, Int)],
@@ -334,7 +355,7 @@ pub proof fn only_the_innermost_region_reaches_a_cell(
 
 // The harm: a helper writes wherever it likes, and its caller finds one of those values, or loses
 // one that it didn't lend.
-pub fn lend_to_a_helper(
+pub fn no_value_passes_through_a_loan(
   edit scratch: Watched<Int>,
   work: View,
   first: Int,
@@ -373,7 +394,7 @@ pub type Attempt =
 
 // The harm: a view reads or changes something in a buffer whose name differs from its maker's. The
 // claims on both carves, `reset`, `slice` and `strided` say that every view has its maker's name.
-pub fn use_a_foreign_view(edit scratch: Watched<Int>, view: View, attempt: Attempt) {
+pub fn a_foreign_view_is_refused(edit scratch: Watched<Int>, view: View, attempt: Attempt) {
   proved require view.buffer_name != scratch.name
   claim fails and scratch.faults.last() is some(fault) and fault.problem is :foreign_view
   claim scratch.keeps_all_cells(old scratch) and scratch.keeps_all_last_writes(old scratch)
@@ -403,7 +424,7 @@ pub type Chore =
 
 // The harms: a frame leaves a cell taken, a view that works or a record that takes memory, or its
 // rewind takes a region or a value from the caller. This returns the views that the helper made.
-pub fn rewind_after_a_helper(
+pub fn a_rewind_cleans_up_after_a_helper(
   edit scratch: Watched<Int>,
   work: View,
   chores: [Chore],
@@ -447,7 +468,7 @@ pub fn rewind_after_a_helper(
 // ## Reports
 
 // `panic_on_faults` claims that it returns only if there's no fault. This says that it then does.
-pub fn end_a_clean_test(all: [Report]) {
+pub fn ending_a_clean_test_never_panics(all: [Report]) {
   proved require every report in all { report.faults.is_empty() }
   claim never panics
 
@@ -459,7 +480,7 @@ pub fn end_a_clean_test(all: [Report]) {
 // A Watched gets its calls on whole views from the trait Scratch, where a claim can't use a
 // Watched's terms. So their claims are here.
 
-pub fn fill_a_view(edit scratch: Watched<Int>, view: View, value: Int) {
+pub fn fill_writes_just_its_view(edit scratch: Watched<Int>, view: View, value: Int) {
   claim succeeds == reaches_first(old scratch, view, view.size)
   claim changes_only(scratch, view, old scratch)
   claim scratch.faults.size == old scratch.faults.size + (if fails { 1 } else { 0 })
@@ -472,7 +493,7 @@ pub fn fill_a_view(edit scratch: Watched<Int>, view: View, value: Int) {
   scratch.fill(view, value)
 }
 
-pub fn set_a_view(edit scratch: Watched<Int>, view: View, values: [Int]) {
+pub fn set_all_writes_just_its_view(edit scratch: Watched<Int>, view: View, values: [Int]) {
   claim succeeds == reaches_first(old scratch, view, values.size)
   claim changes_only(scratch, view, old scratch)
   claim scratch.faults.size == old scratch.faults.size + (if fails { 1 } else { 0 })
@@ -488,7 +509,7 @@ pub fn set_a_view(edit scratch: Watched<Int>, view: View, values: [Int]) {
 }
 
 // Whether a copy is allowed doesn't depend on what its cells hold, or on whether its views overlap.
-pub fn copy_a_view(edit scratch: Watched<Int>, from: View, to: View) {
+pub fn copy_all_changes_only_its_target(edit scratch: Watched<Int>, from: View, to: View) {
   claim succeeds
     == (reaches_first(old scratch, from, from.size) and reaches_first(old scratch, to, from.size))
   claim changes_only(scratch, to, old scratch)
@@ -497,7 +518,7 @@ pub fn copy_a_view(edit scratch: Watched<Int>, from: View, to: View) {
   scratch.copy_all(from, to)
 }
 
-pub fn get_a_view(edit scratch: Watched<Int>, view: View) -> List<Int> {
+pub fn get_all_returns_the_values(edit scratch: Watched<Int>, view: View) -> List<Int> {
   claim succeeds == every index in 0..view.size {
     (old scratch).reaches(view, index) and (old scratch).meaning(view.position(index)) is :value(_)
   }
