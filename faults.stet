@@ -49,22 +49,22 @@ const last_names_shown = 8
 
 // The whole path if it's short, and otherwise its first name, a count and its last few names.
 fn Region.shown_path(self) -> Text {
-  if @parent is none { return @name }
+  parent = @parent else return @name
 
-  // This runs for each unread write, so it doesn't gather every name, as `outer_names` would.
-  var first: Str = @name, last: List<Str> = [@name], name_count = 1
-  var next: read Frozen<OuterRegion>? = @parent
-  while next is some(outer) {
-    first = outer.name
+  // This runs for each unread write, so it keeps only the names that may be shown as it goes
+  // outward.
+  var first: read OuterRegion = parent.value
+  var last: List<Str> = [@name, first.name], name_count: Int = last.size
+  while first.parent is some(outer) {
+    first = outer.value
     name_count += 1
-    if name_count <= longest_whole_path { last.push(outer.name) }
-    next = outer.parent
+    if name_count <= longest_whole_path { last.push(first.name) }
   }
 
   last.reverse()
   if name_count <= longest_whole_path { return last.join("/") }
   left_out = name_count - 1 - last_names_shown
-  "{first}/({left_out} more)/{last.last_items(last_names_shown).join("/")}"
+  "{first.name}/({left_out} more)/{last.last_items(last_names_shown).join("/")}"
 }
 
 pub type Action = get | set | load | store

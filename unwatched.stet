@@ -74,22 +74,23 @@ pub Unwatched<T> is Scratch<T> {
   // same distance, so this starts at the end that they move toward, and reads each cell before it's
   // written.
   fn copy_all(edit self, from: View, to: View) fails nothing {
-    // An empty view has no ends, and may start outside the array. A view that's too short is a
-    // mistake, whose stray writes go one at a time, and panic at the first that leaves the array.
-    if from.stride != to.stride or from.size == 0 or to.size < from.size {
-      @copy_in_order(from, to)
-      return
+    count = from.size
+    moves_to_later_indexes = if from.stride < 0 {
+      to.start < from.start
+    } else {
+      to.start > from.start
     }
 
-    distance = to.start - from.start
-    moves_to_later_indexes = if from.stride < 0 { distance < 0 } else { distance > 0 }
-    if from.stride is 1 | -1 {
-      (lowest, _) = from.ends()
-      move_run(edit @cells, lowest, lowest + distance, from.size)
+    if from.stride != to.stride or count == 0 or count > to.size {
+      // An empty view has no ends, and may start outside the array. A view that's too short is a
+      // mistake, whose stray writes go one at a time, and panic at the first that leaves the array.
+      @copy_in_order(from, to)
+    } else if from.stride is 1 | -1 {
+      move_run(edit @cells, from.ends(count).0, to.ends(count).0, count)
     } else if moves_to_later_indexes {
-      for index in reverse 0..from.size { @set(to, index, @get(from, index)) }
+      for index in reverse 0..count { @set(to, index, @get(from, index)) }
     } else {
-      for index in 0..from.size { @set(to, index, @get(from, index)) }
+      for index in 0..count { @set(to, index, @get(from, index)) }
     }
   }
 }

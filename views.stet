@@ -108,14 +108,14 @@ internal fn View.may_overlap(self, other: View) -> Bool {
   }
 
   if @size == 0 or other.size == 0 { return false }
-  (low, high) = @ends()
-  (other_low, other_high) = other.ends()
+  (low, high) = @ends(@size)
+  (other_low, other_high) = other.ends(other.size)
   low <= other_high and other_low <= high
 }
 
-// Returns the lowest and highest cells of a view that isn't empty.
-internal fn View.ends(self) -> (Int, Int) {
-  last = @plain_cell(@size - 1)
+// Returns the lowest and highest cells of the first `count` indexes, of which there's at least one.
+internal fn View.ends(self, count: Size) -> (Int, Int) {
+  last = @plain_cell(count - 1)
   (min(@start, last), max(@start, last))
 }
 
