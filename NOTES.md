@@ -20,7 +20,8 @@ None.
 7. The report has every fault, even one that my code caught. It lists every write that was never
    read, and none that was.
 8. A test that ends on up to three buffers shows the count and the first fault of each that has one.
-   However deep the regions are, it shows that fault's origin, if no name has over 20 bytes.
+   However deep its regions are, any test shows its first fault's origin, if no name has over 20
+   bytes.
 9. Code on an `Unwatched` doesn't pay for the checks, even if it cuts a view for every row. There, a
    copy between views with the same stride needs no extra memory, and is about as fast as my own loop.
 10. On a `Watched`, an access takes no longer at greater depth, resetting a region with none inside

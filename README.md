@@ -1,7 +1,10 @@
 # scratch_buffer
-A buffer for testing code that carves one reusable array into regions. It records each cell's owner, generation and last writer, and catches what bounds checks miss: reads of unwritten or stale cells, views from before a reset, and accesses that stray into a neighbor.
+This package finds bugs in code that carves one reusable array into regions, where ordinary bounds checks miss most mistakes. It catches a read of a cell that's unwritten or stale, a view that's used after its region was reset, and an access that strays into a neighboring region. Its report shows the bad access, where the value came from, and any writes that were never read.
 
-Add it with `stet add PATH/TO/THIS/FOLDER local/scratch_buffer`. Write your code against `Scratch`, run it on an `Unwatched` (a plain array), and test it inside `Watched.run`:
+You write your code once, against the trait `Scratch`. Your tests run it on a `Watched` buffer, which checks every call. Your program runs it on an `Unwatched` one, which is a plain array.
+
+## Testing your code
+In your project, run `stet add PATH/TO/THIS/FOLDER local/scratch_buffer`, and save this as main.stet:
 
 ```stet
 import local/scratch_buffer { Scratch, Unwatched, Watched }
@@ -31,7 +34,9 @@ test "it only uses what it wrote" {
 }
 ```
 
-Change that sum to `scratch.get_all(evens).sum()`, and the program still prints 4, by luck. But the test stops with:
+`stet run main.stet` prints 4, and `stet test main.stet` passes.
+
+Now add a bug, by changing the sum to `total = scratch.get_all(evens).sum()`. That reads two cells too many. The program still prints 4, by luck, but the test stops with this report:
 
 ```
   logged  faults = 1 fault
@@ -45,11 +50,21 @@ call 16 in step "add up": get at index 2 of a view of size 4 needs a value that 
 step "gather": 1 write to input[1] (region at cell 0), still in the buffer
 ```
 
-In `input[4]`, the 4 counts from the start of the region, while `cell 4` counts from the start of the buffer. demo/main.stet is a whole program, whose bug is a stale value.
+The `get` used a value that was copied from `input[4]`, which nothing had written. That 4 counts from the start of the region, while `cell 4` counts from the start of the buffer. demo/main.stet is a whole program, whose bug is a stale value.
 
-A test shows only the first 2,000 bytes of each of those two parts, which is room for about six faults, or fewer that have long paths or trails of copies. The first fault's origin always fits if no name has over 20 bytes, however deep its regions are. A test marks a cut with `…`, and the counts are always of everything. To see the rest, use `Watched.new`, and look through `scratch.report()` or print it from a program, as the demo does. If several tests fail, only the first one's report is shown, unless you run `stet test -v`.
+## What you can rely on
+These things are proved of a `Watched` that holds Ints, for calls on single cells, regions and marks:
+- Correct code is never refused, and reads the same values on an `Unwatched` as on a `Watched` with no name.
+- You may copy a cell that's unwritten or stale, but using the copy is always a fault, which names the read where it began.
+- A view from before its region was reset or released never works again in its buffer.
+- A write changes only the cell at its index, and never one that's outside its view.
+- The report has every fault, even one that your code caught, and every write of a value that was never read.
+
+The report's text, what a failing test shows, and the values that `copy_all` leaves are only tested, and no speed or use of memory is proved. "What's proved" and "What's only tested" give each rule with its conditions. The rest of this page is fine print, to look up when you need it.
 
 ## Calls
+A *region* is a run of cells that you've carved, and a *view* is all of one or an evenly spaced part of one. A value is *stale* if it was left in its cell by an earlier region, or before a reset. A *fault* is a call that a `Watched` refused.
+
 | On either buffer | |
 |-|-|
 | `carve(name, start, size)` | Makes a region, which can't overlap another, and returns a view of it. |
@@ -59,7 +74,7 @@ A test shows only the first 2,000 bytes of each of those two parts, which is roo
 | `mark()`, `rewind(mark)` | Returns a `Mark` of this moment, or releases every region that was carved since one. |
 | `get(view, index)`, `set(view, index, value)` | Uses a value, or writes one. |
 | `load(view, index)`, `store(view, index, held)`, `use(held)` | Copies a cell without using it, as in a swap. Only `use` gives the value of what was loaded. |
-| `fill(view, value)`, `set_all(view, values)`, `get_all(view)`, `copy_all(from, to)` | The same for whole views, which may overlap in a copy. Import `Scratch` to call these. |
+| `fill(view, value)`, `set_all(view, values)`, `get_all(view)`, `copy_all(from, to)` | Does the same for whole views, which may overlap in a copy. Import `Scratch` to call these. |
 | `step(name)` | Names the work that the next calls do. |
 
 Two `Unwatched` buffers are equal when their cells are, whatever they have carved. One can't be a key of a Map or a Set, but its `cells` can.
@@ -67,37 +82,49 @@ Two `Unwatched` buffers are equal when their cells are, whatever they have carve
 | On a view | |
 |-|-|
 | `slice(first, count)`, `strided(first, stride, count)` | Returns a part of the view, or fails with `BadView` if that doesn't fit. A stride may be negative or 0, and a strided view of no cells always fits. |
-| `==` | Two views are equal when they have the same buffer name, region, generation, start, stride and size. An `Unwatched` knows a region only by its cells, so there, carving them again gives an equal view. Faults and reports can be compared too, though that recurses through the regions around an inner one, and runs out of stack at a depth of 2 to 3 million. |
+| `==` | Two views are equal when they have the same buffer name, region, generation, start, stride and size. An `Unwatched` knows a region only by its cells, so there, carving them again gives an equal view. Faults and reports can be compared too, within the limits under "Depth". |
 
 | Only in tests | |
 |-|-|
-| `Watched<T>.run(size, code)`, `Watched<T>.run(size, name: "front", code)` | Runs the code on a new watched buffer, and returns its result, or panics with the report if there was a fault. That needs the code to return or fail: see "When there's no report". Put `expect` around it, since one inside would end the test before the report is shown. If the code swaps the buffer for another, only the one that's left there is checked. |
+| `Watched<T>.run(size, code)`, `Watched<T>.run(size, name: "front", code)` | Runs the code on a new watched buffer, and returns its result, or panics with the report if there was a fault (but see "When there's no report"). Put `expect` around it, since one inside would end the test before the report is shown. If the code swaps the buffer for another, only the one that's left there is checked. |
 | `Watched<T>.new(size)`, `Watched<T>.new(size, name: "front")` | Makes a watched buffer, for a test that needs several or expects a fault. |
 | `report()`, `check()` | Returns the `faults` and the `unread` writes, or fails with them if there was a fault. |
-| `panic_on_faults(reports)` | Ends a test on buffers from `new`, whatever their cells' types. If any has a fault, it panics with what a run would show of each that has one. See "Ending a test". |
+| `panic_on_faults(reports)` | Ends a test on buffers from `new`, whatever their cells' types, as below. |
 | `inspect(cell)` | Returns a cell's owner, generation and last write. |
 
 A bad call fails with a `Fault`, and changes no cell, though a call on a whole view keeps what it did before the bad index. The buffer keeps the fault too, so catching it hides nothing. A write that's never read is listed, but isn't a fault. To forbid those, expect `scratch.report().unread.is_empty()`.
 
 ## Ending a test
-A test shows a failure as raw records, or not at all. So don't let a `Fault` or `check()` end one, but pass each buffer's report to `panic_on_faults`. Use it in place of one run inside another too, where a fault in the inner one hides the outer one's.
+`Watched.run` ends a test on one buffer. If you make your own with `Watched.new`, pass each one's report to `panic_on_faults`. Don't let a `Fault` or `check()` end the test, since a test shows a failure as raw records, or not at all. Don't put one run inside another either, since a fault in the inner one hides the outer one's.
 
 ```stet
 import local/scratch_buffer { Watched, panic_on_faults }
 
+fn draw(edit front: Watched<Int>, edit back: Watched<Text>) -> Text {
+  counts = front.carve("counts", 0, 4)
+  labels = back.carve("labels", 0, 4)
+  front.set(counts, 0, 7)
+  back.set(labels, 0, "dots")
+  "{front.get(counts, 0)} {back.get(labels, 0)}"
+}
+
 test "drawing only uses what it wrote" {
   var front = Watched<Int>.new(8, name: "front"), back = Watched<Text>.new(8, name: "back")
-  draw(edit front, edit back) catch problem {
+  picture = draw(edit front, edit back) catch problem {
     // The problem may be a fault, or may have been caused by one.
     panic_on_faults([front.report(), back.report()])
     fail problem
   }
 
   panic_on_faults([front.report(), back.report()])  // The code may have caught a fault.
+  expect picture == "7 dots"
 }
 ```
 
-Put any `expect` after that. The test shows `misused`, which has the positions in the list of the reports with a fault, counting from 0. Then it shows the faults of each, and then their unread writes. With up to three such buffers, each gets 2,000 bytes for each part. Any more share the third's.
+Put each `expect` last, as here. If there was a fault, the test shows `misused`, which has the positions in the list of the reports with a fault, counting from 0. Then it shows the faults of each, and then their unread writes, as a run would. With up to three such buffers, each gets 2,000 bytes for each part. Any more share the third's.
+
+## When a report is cut short
+A test shows only the first 2,000 bytes of a report's faults, and as much of its unread writes. That's room for about six faults, or fewer that have long paths or trails of copies. The first fault's origin always fits if no name has over 20 bytes, however deep its regions are. A test marks a cut with `…`, and the counts are always of everything. To see the rest, use `Watched.new`, and look through `scratch.report()` or print it from a program, as the demo does. If several tests fail, only the first one's report is shown, unless you run `stet test -v`.
 
 ## When there's no report
 **If your code panics, the test shows only that panic,** even if a fault came first. A panic can't be caught, so neither `Watched.run` nor `panic_on_faults` gets to report. This shows only `DivZero`:
@@ -128,7 +155,7 @@ An inner region does all that a region does, and may hold others to any depth. b
 
 - A cell's owner is the innermost region that holds it. Outer views stay live and reach their other cells, but an access to a lent one `strays into another region`.
 - No value passes in or out. What the cells held is stale once they're lent, and again once they're given back. An unread write that's lost by lending is listed as `discarded by an inner carve`, and its fate is `:lent`.
-- A release gives the cells back to the region that they were carved from. Resetting or releasing any region releases every region inside it, and their views are refused as released by that call.
+- A release gives the cells back to the region that they were carved from. If an outer region is reset or released, the inner views are refused as released by that call.
 - A report's text names an inner region by its path, as in `work/left[2]`, where the 2 counts from the start of `left`. In the data, its `name` is "left", and `outer_names()` returns `["work"]`, outermost first.
 - In text, a path of over 10 names gives its first, how many are left out, and its last 8, as in `a/(2 more)/d/e/f/g/h/i/j/k`. A buffer's name goes in front, and isn't counted. The data keeps every name.
 
@@ -150,7 +177,7 @@ for frame in 0..frames {
 ```
 
 - Taking a mark changes nothing, and doesn't count as a call. A mark is good for any number of rewinds, in any order with other marks.
-- On both kinds of buffer, two marks of one buffer are equal exactly when it carved no region between them, inner or not. A rewind doesn't undo that, so a mark from before a carve never equals one from after it. Marks of two buffers are equal if the buffers have the same name, or none, and had made as many carves.
+- On both kinds of buffer, two marks of one buffer are equal exactly when it carved no region between them, inner or not. A rewind doesn't undo that. Marks of two buffers are equal if the buffers have the same name, or none, and had made as many carves.
 - A rewind is one call. It releases the regions that were carved since the mark, inner ones included, and their cells, values and unread writes fare as on any release. Older regions get back the cells that they lent since, and are otherwise untouched, so no reset or release is undone.
 - A `Watched` then forgets those regions, even the ones that were already released. Only its report and its cells' values and last writes still name them. Their views never work again: the fault is `:forgotten`, says `goes through a view whose region was forgotten by a rewind`, and has no `region`.
 - Take the mark before a frame's first carve. A region from before the mark is remembered, even once it's released.
@@ -164,13 +191,13 @@ Values may be loaded from one buffer, and stored or used in another. A report's 
 
 ## What's proved
 These limits apply to all the rules below:
-- They're proved for buffers of Int. The code is the same for other types, and one test uses Text.
+- They're proved for buffers of Int. The code is the same for other types, and a few tests use Text.
 - They're about a `Watched`, unless they name an `Unwatched`, which catches none of these mistakes.
 - They're about calls on single cells, regions and marks. For `fill`, `set_all`, `get_all` and `copy_all`, only the rules under "Whole views" are proved.
 - They're about a report's data. Its text, and `Watched.run`, are only tested.
 - A buffer may take a view or a mark for its own if it's from one with the same name, or if neither has a name.
 
-A view is *live* until its region is next reset or released, and then it has *ended*. A release may come from a rewind, or from resetting or releasing an outer region. The claims on each call are in watched.stet and views.stet, and those on several calls are in proved.stet.
+A view is *live* until its region is next reset or released, and then it has *ended*. A release may come from a rewind, or from resetting or releasing an outer region. The claims on each call are in watched.stet and views.stet, and those on several calls are in proved.stet, under the same headings as here.
 
 **Correct code**
 - A carve of free cells is never refused. A cell is free until it's carved, and again once its outermost region is released.
@@ -178,7 +205,7 @@ A view is *live* until its region is next reset or released, and then it has *en
 - An access inside a live view is refused only if the cell is lent to an inner region, or if it uses a value that's unwritten or stale.
 - An inner carve succeeds exactly when none of its four refusals applies, and its view has the cells that were asked for. Once it's released, the region that it was carved from has them again.
 - Give an `Unwatched` the calls that a `Watched` allowed, and it reads the same values, without a panic, until its count of carves overflows an Int.
-- In such a run, on both buffers, two marks are equal exactly when no carve succeeded between them. That's proved for a `Watched` with no name.
+- In such a run, on both buffers, two marks are equal exactly when no carve succeeded between them. This rule and the last are proved for a `Watched` with no name.
 - A reset doesn't panic on either buffer, however many came before, until a count overflows an Int.
 
 **Mistakes**
@@ -209,20 +236,55 @@ A view is *live* until its region is next reset or released, and then it has *en
 - `fill` leaves its value in every cell, and `set_all` leaves each value at its index, unless the stride is 0. That `copy_all` copies the right values, and keeps unwritten or stale ones unusable, is only tested.
 - `get_all` returns the view's values, and is refused exactly when a `get` of one of them would be.
 
-### What's only tested
-- **Against a slow model** (tests/model.tests), on generated runs over one or three buffers, on short runs of inner carves, resets, releases, marks and rewinds, and on copies between any two small views:
-  - which value or origin `copy_all` leaves in each cell, the order in which a call on a whole view works, which writes it leaves unread, and what it leaves if it's refused partway;
-  - a fault's other details: which kind of stray, old view or refused mark it was, which call released its region, which refusal an inner carve gets, the call's arguments, and the region and cell that it names;
-  - how marks compare on a buffer with a name, and between buffers;
-  - the names of regions and of those around them, and the owner that `inspect` gives.
-- **By examples:** all of a report's text, with the buffers' names and the regions' paths in it; the costs of depth and of a reset, by tests that would run out of time; a sort of 65,536 items within 10 seconds (test/sort_time.sh); 5 million frames that rewind within 10 seconds, with or without 100,000 older regions (test/frames_time.sh), and that frames add nothing to a buffer's size in memory (bench/frames.tests); `Watched.run`, the name that it gives its buffer, and what a test shows of it (test/run_output.sh); what a test shows of `panic_on_faults` (test/ending_output.sh), and that it's what runs would show, on each mix of up to three buffers with no fault, one or 400 (test/ending_matches_runs.sh); that a test shows the first origin at depths of up to 200,000 (test/deep_output.sh and slow/deep_writes.sh); `==`, also from an importer (test/importer.sh); what a buffer does with a view or a mark from another that has the same name or none; and on an `Unwatched`, `size`, the calls on whole views, that a copy with one stride takes no extra memory (tests/whole_views.tests and test/shift_memory.sh), and the panic at leaving the array.
+## What's only tested
+A slow model (tests/model.tests) is given generated runs over one or three buffers, short runs of inner carves, resets, releases, marks and rewinds, and copies between any two small views. The buffer has to agree with it on:
+- which value or origin `copy_all` leaves in each cell;
+- the order in which a call on a whole view works, which writes it leaves unread, and what it leaves if it's refused partway;
+- a fault's other details: which kind of stray, old view or refused mark it was, which call released its region, which refusal an inner carve gets, the call's arguments, and the region and cell that it names;
+- how marks compare on a buffer with a name, and between buffers;
+- the names of regions and of those around them, and the owner that `inspect` gives.
 
-### What's checked at run time
+The rest is tested by examples.
+
+| What's tested | Where |
+|-|-|
+| A report's text, with the buffers' names and the regions' paths in it | tests/wording.tests, tests/names.tests, tests/inner.tests |
+| `Watched.run`, the name that it gives its buffer, and what a test shows of it | tests/run.tests, tests/names.tests, test/run_output.sh |
+| What a test shows of `panic_on_faults` | test/ending_output.sh |
+| That it shows what runs would, on each mix of up to three buffers with no fault, one or 400 | test/ending_matches_runs.sh |
+| That a test shows the first origin at depths of up to 200,000 | test/deep_output.sh, slow/deep_writes.sh |
+| What a buffer does with a view or a mark from another that has the same name or none | tests/names.tests, tests/rewind.tests |
+| `==`, also from an importer, and `copy_all` on an importer's own `Scratch` | tests/both.tests, tests/marks.tests, test/importer.sh |
+| An `Unwatched`'s `size`, its calls on whole views, and its panic at leaving the array | tests/both.tests, tests/whole_views.tests |
+| That its copy with one stride takes no extra memory | tests/whole_views.tests, test/shift_memory.sh |
+| The costs of depth and of a reset, by tests that would run out of time | tests/inner.tests |
+| That a sort of 65,536 items takes under 10 seconds | test/sort_time.sh |
+| That 5 million frames that rewind take under 10 seconds, with or without 100,000 older regions | test/frames_time.sh |
+| That such frames add nothing to a buffer's size in memory | bench/frames.tests |
+| That this page's two whole examples run as shown | test/readme.sh |
+
+## What's checked at run time
 The proofs about a `Watched` cover calls that return. Apart from `run`, it's written to panic only if a count of calls, carves, generations or copies overflows an Int, or if a view has a cell outside its region, which is checked on every access. An `Unwatched` checks each index against its array, and that its count of carves fits an Int.
 
 ## Cost
-On a million Ints (bench/main.stet), an `Unwatched` is as fast as a List, and a `Watched` takes about 20 ns an access and 70 bytes a cell. An access takes no longer at greater depth, and cutting a view allocates nothing. Resetting a region with none inside takes constant time, and otherwise a pass over the cells of each one that it releases. A report's text takes a step for each name in the path of each unread write: 65,536 of them at a depth of 1,000 took 0.15 seconds. At a depth of 200,000, with an unread write at each level, that outlasts a test's time limit, and the test shows only the faults. A view takes 72 bytes and shares its buffer's name, so it isn't `Plain`, and a List of views takes a pass to drop. Every fault and unread write is kept for the report, and every region until a rewind forgets it, so memory grows with those: a run with 5 million unread writes took 1 GB.
+### Time
+| Call | On a `Watched` | On an `Unwatched` |
+|-|-|-|
+| An access | It takes about 20 ns on a million Ints (bench/main.stet), and no longer at greater depth. | It's as fast as a List's, on the same benchmark. |
+| `get`, `load` | They copy all that the cell owns, such as a whole List, even in a swap. | They do here too. |
+| `carve`, `carve_inner`, `release` | Each takes a pass over its cells, however few are used. | None visits a cell. |
+| `reset` | It takes constant time if the region has none inside. Otherwise it takes a pass over the cells of each one that it releases. | It visits no cell. |
+| `rewind` | It takes a step for each region that it forgets, and a pass over the cells of each one that it releases, however many older ones there are. 5 million frames that each carve two regions and rewind (bench/frames.stet) took 0.6 seconds. | It does nothing. |
+| `copy_all` | It makes two accesses for each cell. | Between views with the same stride, it's about as fast as a loop on a List. Shifting 50 million Ints by one cell (bench/shift.stet) took 40 ms. |
 
-On an `Unwatched`, a `copy_all` between views with the same stride needs no extra memory, however they overlap, and is about as fast as a loop on a List. Shifting 50 million Ints by one cell (bench/shift.stet) took 40 ms. Other copies take a temporary copy of all of `from` if the spans of their views meet, from the lowest cell of each to the highest, even if they share no cell. Those are copies between different strides, such as a reversal in place, those to a view that's too short, and all on a `Watched`.
+### Memory
+- **A cell** of a `Watched` takes about 70 bytes, if it holds an Int.
+- **A view** takes 72 bytes, and cutting one allocates nothing. It shares its buffer's name, so it isn't `Plain`, and a List of views takes a pass to drop.
+- **A report** keeps every fault and unread write, so memory grows with those. A run with 5 million unread writes took 1 GB.
+- **A region** of a `Watched` is kept until a rewind forgets it. The 5 million frames above peaked at under 1 MB, as 1,000 frames did.
+- **A copy** on an `Unwatched` needs no extra memory if its views have the same stride, however they overlap. Other copies take a temporary copy of all of `from` if the spans of their views meet, from the lowest cell of each to the highest, even if they share no cell. Those are copies between different strides, such as a reversal in place, those to a view that's too short, and all on a `Watched`.
 
-A rewind takes a step for each region that it forgets, and a pass over the cells of each one that it releases, however many older ones there are. On a `Watched`, 5 million frames that each carve two regions and rewind (bench/frames.stet) took 0.6 seconds, and peaked at under 1 MB, as 1,000 frames did. On an `Unwatched`, a rewind does nothing.
+### Depth
+- **A report's text** takes a step for each name in the path of each unread write. 65,536 of them at a depth of 1,000 took 0.15 seconds. At a depth of 200,000, with an unread write at each level, that outlasts a test's time limit, and the test shows only the faults.
+- **`==` on faults or reports** recurses through the regions around an inner one, and runs out of stack at a depth of 2 to 3 million.
+- **As JavaScript or Wasm,** `expect … fails` on a fault 10,000 regions deep runs out of stack, though not at 3,000. So does `==` on such reports as JavaScript.
